@@ -1,0 +1,48 @@
+const sample = `{"limits": {"neighbor_gap": 2, "flow_change": 300}, "gates": [`
+  + `{"present": 0, "target": 4, "flow_per_notch": 100},`
+  + `{"present": 2, "target": 2, "flow_per_notch": 80, "out_of_service": true}]}`
+
+test "a request is read, and its gates are in service unless it says otherwise" {
+  expect parse(sample) == Request {
+    limits: Limits { neighbor_gap: 2, flow_change: 300 },
+    gates: [
+      Gate { present: 0, target: 4, flow_per_notch: 100, out_of_service: false },
+      Gate { present: 2, target: 2, flow_per_notch: 80, out_of_service: true },
+    ],
+  }
+}
+
+// Reads the sample with one part replaced, and says why that's refused.
+fn refusal(part: Str, replacement: Str) -> Text {
+  _ = parse(sample.replace(part, replacement)) catch e { return "{e}" }
+  "accepted"
+}
+
+test refusal {
+  `"target": 4`, `"target": 999`          => "accepted"
+  `"target": 4`, `"target": 1000`         => `"gates[0].target": must be 0 to 999`
+  `"target": 4`, `"target": 4.5`          => `"gates[0].target": must be a whole number`
+  `"target": 4,`, ""                      => `"gates[0].target": is needed`
+  `"present": 0`, `"present": -1`         => `"gates[0].present": must be 0 to 999`
+  "100", "0"                              => `"gates[0].flow_per_notch": must be 1 to 1000000`
+  "100", "1000001"                        => `"gates[0].flow_per_notch": must be 1 to 1000000`
+  "300", "-1"                             => `"limits.flow_change": must be at least 0`
+  `"neighbor_gap": 2,`, ""                => `"limits.neighbor_gap": is needed`
+  "true", `true, "out_of_service": false` => `"gates[1].out_of_service": appears twice`
+  "true", "null"                          => `"gates[1].out_of_service": is null`
+}
+
+test "a misspelled mark is refused, and not ignored" {
+  expect refusal("out_of_service", "out_of_servise").contains("out_of_servise isn't allowed here")
+}
+
+test "a dam has 1 to 64 gates" {
+  count = each(0, 1, 64, 65)
+  gates = List.filled(count, `{"present":0,"target":0,"flow_per_notch":1}`).join(",")
+  source = `{"limits":{"neighbor_gap":0,"flow_change":0},"gates":[` + gates + "]}"
+  if count is 1 | 64 {
+    expect parse(source).gates.size == count
+  } else {
+    expect parse(source) fails json.Error { path: "gates", .. }
+  }
+}
