@@ -1,0 +1,107 @@
+// Judges a replayed order against its request. It shares no code with the planner.
+//
+// A history is what the old replay returns: every gate's notch at the start, and then after each
+// stage.
+import ./old_orders { Notch }
+import ./request { Gate, Request }
+
+pub spec fn is_safe(request: Request, history: [List<Notch>]) -> Bool {
+  history.size >= 1
+    and (every openings in history { is_allowed(request, openings) })
+    and has_right_ends(request.gates, history[0], history[history.size - 1])
+    and every stage in 1..history.size { is_gradual(request, history[stage - 1], history[stage]) }
+}
+
+spec fn has_right_ends(gates: [Gate], first: [Notch], last: [Notch]) -> Bool {
+  every i in 0..gates.size {
+    first.get(i) == gates[i].present and last.get(i) == gates[i].target
+  }
+}
+
+spec fn is_allowed(request: Request, openings: [Notch]) -> Bool {
+  openings.size == request.gates.size
+    and (every i in 0..openings.size { may_stand_at(request.gates[i], openings[i]) })
+    and every i in 1..openings.size {
+      (openings[i] - openings[i - 1]).abs() <= request.limits.neighbor_gap
+    }
+}
+
+spec fn may_stand_at(gate: Gate, notch: Int) -> Bool {
+  if gate.out_of_service {
+    notch == gate.present
+  } else {
+    gate.present <= notch <= gate.target or gate.target <= notch <= gate.present
+  }
+}
+
+spec fn is_gradual(request: Request, before: [Notch], after: [Notch]) -> Bool {
+  change = total_flow(request.gates, after) - total_flow(request.gates, before)
+  change.abs() <= request.limits.flow_change
+}
+
+spec fn total_flow(gates: [Gate], openings: [Notch]) -> Int {
+  range_list(0, gates.size).sum(i => gates[i].flow_per_notch * (openings.get(i) else 0))
+}
+
+pub table Breach | message: Str {
+  wrong_start    | "it doesn't start at the present openings"
+  wrong_end      | "it doesn't end at the target openings"
+  wrong_gates    | "it has the wrong number of gates"
+  out_of_service | "it moves a gate that's out of service"
+  overshoot      | "it takes a gate beyond its present or target notch"
+  neighbor_gap   | "it takes two neighboring gates too far apart"
+  flow_change    | "it changes the flow too much in one stage"
+}
+
+// Fails with a Breach unless the history is safe.
+pub fn check(request: Request, history: [List<Notch>]) {
+  claim succeeds == is_safe(request, history)
+
+  if history.is_empty() { fail Breach.wrong_start }
+  for openings in history { check_openings(request, openings) }
+
+  for i, gate in request.gates {
+    if history[0][i] != gate.present { fail Breach.wrong_start }
+    if history[history.size - 1][i] != gate.target { fail Breach.wrong_end }
+  }
+
+  for stage in 1..history.size {
+    change = flow(request.gates, history[stage]) - flow(request.gates, history[stage - 1])
+    if change.abs() > request.limits.flow_change { fail Breach.flow_change }
+  }
+}
+
+fn check_openings(request: Request, openings: [Notch]) {
+  claim succeeds == is_allowed(request, openings)
+
+  if openings.size != request.gates.size { fail Breach.wrong_gates }
+  for i, gate in request.gates {
+    notch = openings[i]
+    if gate.out_of_service and notch != gate.present { fail Breach.out_of_service }
+    if notch < min(gate.present, gate.target) { fail Breach.overshoot }
+    if notch > max(gate.present, gate.target) { fail Breach.overshoot }
+  }
+
+  for i in 1..openings.size {
+    gap = (openings[i] - openings[i - 1]).abs()
+    if gap > request.limits.neighbor_gap { fail Breach.neighbor_gap }
+  }
+}
+
+fn flow(gates: [Gate], openings: [Notch]) -> Int {
+  require openings.size == gates.size
+  claim result == total_flow(gates, openings)
+
+  var total = 0
+  for i, gate in gates { total += gate.flow_per_notch * openings[i] }
+  total
+}
+
+// **No harm.** However an order gets there, a repair crew never sees its gate move between two
+// stages, and no gate is driven further open than the dispatcher has said that it can go.
+pub proof fn does_no_harm(request: Request, history: [List<Notch>], gate: Size, a: Size, b: Size) {
+  require is_safe(request, history)
+  require gate < request.gates.size and a < history.size and b < history.size
+  claim if request.gates[gate].out_of_service { history[a][gate] == history[b][gate] }
+  claim history[a][gate] <= max(history[0][gate], history[history.size - 1][gate])
+}
