@@ -1,0 +1,55 @@
+// Finds what rules out every order for a request, so that the dispatcher can be told what to
+// change.
+import ./request { Request }
+
+// Gates are numbered from 1 here, as a dispatcher counts them.
+pub type Obstacle =
+  | out_of_service(gate: Int)
+  | present_gap(left_gate: Int)
+  | target_gap(left_gate: Int)
+  | notch_too_large(gate: Int)
+  | all_must_move_together
+
+pub Obstacle is Shown {
+  fn text(self) -> LogLine {
+    match self {
+      :out_of_service(gate) =>
+        "gate {gate} is out of service, but its target isn't its present notch"
+      :present_gap(left) =>
+        "gates {left} and {left + 1} are already further apart than neighbor_gap"
+      :target_gap(left) =>
+        "the targets of gates {left} and {left + 1} are further apart than neighbor_gap"
+      :notch_too_large(gate) => "one notch of gate {gate} changes the flow by more than flow_change"
+      :all_must_move_together => "with a neighbor_gap of 0 all gates move together, and one notch of that exceeds flow_change"
+    }
+  }
+}
+
+// If there's no obstacle, an order exists. Of the gates that still have to open, the lowest can
+// always open a notch without leaving a neighbor too far behind, and likewise the highest can
+// always close. Only a neighbor gap of 0 forces gates to move together.
+pub fn find(request: Request) -> Obstacle? {
+  Request { gates, limits } = request
+  if gates.find_where(gate => gate.out_of_service and gate.target != gate.present) is some(i) {
+    return :out_of_service(i + 1)
+  }
+
+  for i in 1..gates.size {
+    (left, right) = (gates[i - 1], gates[i])
+    if (left.present - right.present).abs() > limits.neighbor_gap { return :present_gap(i) }
+    if (left.target - right.target).abs() > limits.neighbor_gap { return :target_gap(i) }
+  }
+
+  var moving_flow = 0
+  for i, gate in gates {
+    if gate.target == gate.present { continue }
+    if gate.flow_per_notch > limits.flow_change { return :notch_too_large(i + 1) }
+    moving_flow += gate.flow_per_notch
+  }
+
+  if limits.neighbor_gap == 0 and moving_flow > limits.flow_change {
+    return :all_must_move_together
+  }
+
+  none
+}
