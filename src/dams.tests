@@ -1,4 +1,5 @@
 // Requests for the tests of several modules.
+import random
 import ./old_orders { Notch }
 import ./request { Gate, Limit, Limits, Request }
 
@@ -35,4 +36,27 @@ pub fn each_small_request<E>(visit: fn(Request) fails E) {
       }
     }
   }
+}
+
+// A request that has no obstacle, with up to 24 gates of mixed sizes and some out of service.
+pub fn possible_request(seed: u64) -> Request {
+  var rng = random.new(seed)
+  gap = [0, 1, 1, 2, 3, 5, 12][rng.below(7)]
+  var gates = List<Gate>(), present = rng.below(41), target = rng.below(41)
+  for _ in 0..=rng.below(24) {
+    gates.push(Gate {
+      present,
+      target,
+      flow_per_notch: [1, 70, 100, 100, 350][rng.below(5)],
+      out_of_service: present == target and rng.below(2) == 0,
+    })
+
+    present = max(present + rng.below(2 * gap + 1) - gap, 0)
+    target = max(target + rng.below(2 * gap + 1) - gap, 0)
+  }
+
+  flows = gates.map(gate => Int(gate.flow_per_notch))
+  least = if gap == 0 { flows.sum() } else { flows.max() else panic("there's a gate") }
+  spare = rng.below([1, 100, 1000, 100_000][rng.below(4)])
+  Request { limits: Limits { neighbor_gap: gap, flow_change: least + spare }, gates }
 }

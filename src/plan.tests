@@ -1,0 +1,62 @@
+import ./dams { dam, each_small_request, possible_request }
+import ./old_orders { Notch, OldOrders }
+import ./order_format
+import ./safety
+
+// The stages as they appear in an order, such as "+2 XX.".
+fn records(request: Request) -> List<Text> {
+  stages(request).map(stage => {
+    group = stage.group.map(moves => if moves { "X" } else { "." }).join("")
+    if stage.step > 0 { "+{stage.step} {group}" } else { "{stage.step} {group}" }
+  })
+}
+
+fn replayed(request: Request) -> List<List<Notch>> {
+  OldOrders.replay(order_format.text(request.present(), stages(request)))
+}
+
+test "gates that move alike share a record" {
+  expect records(dam([0, 0, 0], [4, 4, 4], 1, 5000)) == ["+4 XXX"]
+  expect records(dam([4, 4, 4], [0, 4, 0], 4, 5000)) == ["-4 X.X"]
+}
+
+test "gates that are already there need no stages" {
+  expect records(dam([3, 3], [3, 3], 0, 0)).is_empty()
+}
+
+test "a move that's too long for one record is divided" {
+  expect records(dam([0], [18], 0, Int.max_value())) == ["+9 X", "+9 X"]
+}
+
+test "many gates move a little, before a few move a lot" {
+  expect records(dam([0, 0, 0], [3, 3, 3], 9, 300)) == ["+1 XXX", "+1 XXX", "+1 XXX"]
+}
+
+test "gates take turns from the middle outward" {
+  expect records(dam([0, 0, 0, 0], [1, 1, 1, 1], 1, 200)) == ["+1 .XX.", "+1 X..X"]
+}
+
+test "a gate waits for a neighbor that it would leave too far behind" {
+  expect records(dam([1, 0], [3, 2], 1, 100)) == ["+1 .X", "+1 X.", "+1 .X", "+1 X."]
+}
+
+test "a large gate that's waiting doesn't hold a small one to single notches" {
+  var request = dam([0, 0], [1, 18], 99, 100)
+  request.gates[1].flow_per_notch = 1
+  expect records(request) == ["+9 .X", "+9 .X", "+1 X."]
+}
+
+test "a request that has an obstacle gets no stages" {
+  expect stages(dam([0, 0], [1, 3], 1, 100)) fails :target_gap(1)
+}
+
+test "every small request that has no obstacle gets a safe order" {
+  each_small_request(request => {
+    if obstacle.find(request) is none { expect safety.check(request, replayed(request)) succeeds }
+  })
+}
+
+test "larger requests get safe orders" (seed: u64) {
+  request = possible_request(seed)
+  expect safety.check(request, replayed(request)) succeeds
+}

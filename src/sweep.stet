@@ -1,0 +1,118 @@
+// Groups all the moves in one direction into stages.
+//
+// The two directions can be planned apart. The difference between a gate that opens and a neighbor
+// that closes only ever moves from its present value toward its target value, and both of those are
+// within the limit.
+import ./order_format { Stage, max_step }
+import ./request { Limits, Request }
+
+pub table Direction | sign: Int {
+  opening           | 1
+  closing           | -1
+}
+
+// A stage, and the size of the change in flow that it makes.
+pub data Move { stage: Stage, flow: Int }
+
+// Closing is planned as opening, with every notch negated. So a gate's level only ever rises.
+type Climber { level: Int, left: Int, flow_per_notch: Int }
+type Sweep { direction: Direction, limits: Limits, gates: List<Climber> }
+
+// The request must have no obstacle.
+pub fn moves(request: Request, direction: Direction) -> List<Move> {
+  var sweep = Sweep.new(request, direction), planned = List<Move>()
+  while sweep.gates.any(gate => gate.left > 0) {
+    move = sweep.best_move(request.limits.flow_change)
+    sweep.apply(move.stage)
+    planned.push(move)
+  }
+
+  planned
+}
+
+fn Sweep.new(request: Request, direction: Direction) -> Sweep {
+  gates = request.gates.map(gate => Climber {
+    level: gate.present * direction.sign,
+    left: max((gate.target - gate.present) * direction.sign, 0),
+    flow_per_notch: gate.flow_per_notch,
+  })
+
+  Sweep { direction, limits: request.limits, gates }
+}
+
+fn Sweep.apply(edit self, stage: Stage) {
+  for i, is_moved in stage.group {
+    if not is_moved { continue }
+    @gates[i].level += stage.step.abs()
+    @gates[i].left -= stage.step.abs()
+  }
+}
+
+// Tries longer and longer steps, and keeps the one that changes the flow most. Many gates moving a
+// little are better balanced than a few moving a lot, so it stops once a group has used most of the
+// budget and had to leave gates out.
+fn Sweep.best_move(self, budget: Int) -> Move {
+  queue = @queue()
+  var best = @gather(queue, 1, budget)
+  if best.flow == 0 {
+    panic("some gate can move a notch, since the request has no obstacle")
+  }
+
+  for step in 2..=max_step {
+    if best.is_full and best.flow > budget / 2 { break }
+    group = @gather(queue, step, budget)
+    if group.flow > best.flow { best = group }
+  }
+
+  Move { stage: Stage { step: best.step * @direction.sign, group: best.members }, flow: best.flow }
+}
+
+// The gates that still have to move, with those that have furthest to go first. Ties go from the
+// middle of the dam outward, so that the flow doesn't lean toward one bank.
+fn Sweep.queue(self) -> List<Size> {
+  var queue = List<Size>()
+  for i, gate in @gates {
+    if gate.left > 0 { queue.push(i) }
+  }
+
+  queue.sort_by(i => (-@gates[i].left, (2 * i + 1 - @gates.size).abs()))
+  queue
+}
+
+// `is_full` says that the budget kept out a gate that could otherwise have joined.
+type Group { step: Int, members: List<Bool>, flow: Int = 0, is_full: Bool = false }
+
+// Takes each gate in the queue that can move by this step within the budget.
+fn Sweep.gather(self, queue: [Size], step: Int, budget: Int) -> Group {
+  var group = Group { step, members: List.filled(@gates.size, false) }
+  for gate in queue {
+    if group.members[gate] { continue }
+    (first, last) = (@furthest_dragged(group, gate, -1), @furthest_dragged(group, gate, 1))
+    run = @gates[first..last + 1]
+    if run.any(each => each.left < step) { continue }
+
+    flow = step * run.sum(each => each.flow_per_notch)
+    if group.flow + flow > budget {
+      group.is_full = true
+      continue
+    }
+
+    for i in first..=last { group.members[i] = true }
+    group.flow += flow
+  }
+
+  group
+}
+
+// A gate that joins a group drags along a neighbor that it would leave too far behind, and that one
+// may drag the next. Returns the last gate of that chain on one side, which is -1 or 1.
+fn Sweep.furthest_dragged(self, group: Group, gate: Int, side: Int) -> Int {
+  var last = gate
+  while @gates.get(last + side) is some(neighbor) {
+    gap = @gates[last].level + group.step - neighbor.level
+    if group.members[last + side] or gap <= @limits.neighbor_gap { break }
+    last += side
+  }
+
+  last
+}
