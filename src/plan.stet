@@ -2,11 +2,32 @@
 import ./obstacle
 import ./order_format { Stage }
 import ./request { Request }
-import ./sweep
+import ./sweep { Move }
 
 // Fails with an Obstacle if there's no order.
 pub fn stages(request: Request) -> List<Stage> {
   if obstacle.find(request) is some(found) { fail found }
-  moves = sweep.moves(request, :opening) + sweep.moves(request, :closing)
-  moves.map(move => move.stage)
+  interleave(sweep.moves(request, :opening), sweep.moves(request, :closing))
+}
+
+// Opening everything and then closing would send a surge down the river. So each stage comes from
+// the direction that has done the smaller share of its flow. The total flow then stays within one
+// stage's change of the range from its present value to its target.
+fn interleave(openings: [Move], closings: [Move]) -> List<Stage> {
+  to_open = i128(openings.sum(move => move.flow))
+  to_close = i128(closings.sum(move => move.flow))
+  var merged = List<Stage>(), opened = 0, closed = 0, next_closing = 0
+  for opening in openings {
+    while closed * to_open < opened * to_close {
+      merged.push(closings[next_closing].stage)
+      closed += closings[next_closing].flow
+      next_closing += 1
+    }
+
+    merged.push(opening.stage)
+    opened += opening.flow
+  }
+
+  for closing in closings[next_closing..] { merged.push(closing.stage) }
+  merged
 }

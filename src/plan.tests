@@ -60,3 +60,25 @@ test "larger requests get safe orders" (seed: u64) {
   request = possible_request(seed)
   expect safety.check(request, replayed(request)) succeeds
 }
+
+test "opening and closing take turns when flow moves between gates" {
+  expect records(dam([3, 0], [0, 3], 3, 100))
+    == ["+1 .X", "-1 X.", "+1 .X", "-1 X.", "+1 .X", "-1 X."]
+}
+
+// The total flow at the start, and after each stage.
+fn flows(request: Request) -> List<Int> {
+  replayed(request).map(openings => {
+    var total = 0
+    for i, gate in request.gates { total += gate.flow_per_notch * openings[i] }
+    total
+  })
+}
+
+test "the river neither surges nor runs dry on the way" (seed: u64) {
+  request = possible_request(seed)
+  river = flows(request)
+  (first, last) = (river[0], river[river.size - 1])
+  margin = request.limits.flow_change
+  expect river.all(flow => min(first, last) - margin <= flow <= max(first, last) + margin)
+}
