@@ -82,3 +82,23 @@ test "the river neither surges nor runs dry on the way" (seed: u64) {
   margin = request.limits.flow_change
   expect river.all(flow => min(first, last) - margin <= flow <= max(first, last) + margin)
 }
+
+test "the last stage isn't left with a trickle" {
+  expect records(dam([0, 0], [10, 10], 9, 5000)) == ["+5 XX", "+5 XX"]
+  expect records(dam([10], [0], 9, 400)) == ["-3 X", "-3 X", "-4 X"]
+  expect records(dam([0, 0, 0, 0], [1, 1, 1, 1], 1, 300)) == ["+1 .XX.", "+1 X..X"]
+}
+
+test "like gates that can't all move at once get the fewest stages, all within a notch in size" {
+  for gate_count in [2, 7, 23] {
+    for notches in [1, 4, 10] {
+      for room in 1..=gate_count {
+        request = dam(List.filled(gate_count, 0), List.filled(gate_count, notches), 1, room * 100)
+        sizes =
+          stages(request).map(stage => stage.step * stage.group.count(moves => moves)).sorted()
+        expect sizes.size == (gate_count * notches).ceil_div(room)
+        expect sizes[sizes.size - 1] - sizes[0] <= 1
+      }
+    }
+  }
+}

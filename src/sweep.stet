@@ -19,15 +19,56 @@ type Climber { level: Int, left: Int, flow_per_notch: Int }
 type Sweep { direction: Direction, limits: Limits, gates: List<Climber> }
 
 // The request must have no obstacle.
+//
+// Filling each stage to the limit can leave a trickle for the last one. So this searches for the
+// gentlest pace that takes no more stages than that does.
 pub fn moves(request: Request, direction: Direction) -> List<Move> {
-  var sweep = Sweep.new(request, direction), planned = List<Move>()
-  while sweep.gates.any(gate => gate.left > 0) {
-    move = sweep.best_move(request.limits.flow_change)
-    sweep.apply(move.stage)
+  sweep = Sweep.new(request, direction)
+  var best = sweep.paced(1)
+  stage_count = best.size
+
+  var fits = 1, too_slow = stage_count + 1
+  while too_slow - fits > 1 {
+    shares = (fits + too_slow) / 2
+    attempt = sweep.paced(shares)
+    if attempt.size <= stage_count {
+      best = attempt
+      fits = shares
+    } else {
+      too_slow = shares
+    }
+  }
+
+  best
+}
+
+// Divides the whole change in flow into equal shares, and releases one for each stage. A stage may
+// use whatever has been released and not yet used, up to the limit.
+fn Sweep.paced(take self, shares: Int) -> List<Move> {
+  total = @gates.sum(gate => gate.left * gate.flow_per_notch)
+  var planned = List<Move>(), used = 0
+  while used < total {
+    released = total * (planned.size + 1) / shares
+    budget = min(max(released - used, @least_budget()), @limits.flow_change)
+    move = @best_move(budget)
+    @apply(move.stage)
+    used += move.flow
     planned.push(move)
   }
 
   planned
+}
+
+// A budget with which some gate is sure to be able to move.
+fn Sweep.least_budget(self) -> Int {
+  var largest = 0, together = 0
+  for gate in @gates {
+    if gate.left == 0 { continue }
+    largest = max(largest, gate.flow_per_notch)
+    together += gate.flow_per_notch
+  }
+
+  if @limits.neighbor_gap == 0 { together } else { largest }
 }
 
 fn Sweep.new(request: Request, direction: Direction) -> Sweep {
