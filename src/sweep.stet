@@ -23,14 +23,13 @@ type Sweep { direction: Direction, limits: Limits, gates: List<Climber> }
 // Filling each stage to the limit can leave a trickle for the last one. So this searches for the
 // gentlest pace that takes no more stages than that does.
 pub fn moves(request: Request, direction: Direction) -> List<Move> {
-  sweep = Sweep.new(request, direction)
-  var best = sweep.paced(1)
+  var best = Sweep.new(request, direction).paced(1)
   stage_count = best.size
 
   var fits = 1, too_slow = stage_count + 1
   while too_slow - fits > 1 {
     shares = (fits + too_slow) / 2
-    attempt = sweep.paced(shares)
+    attempt = Sweep.new(request, direction).paced(shares)
     if attempt.size <= stage_count {
       best = attempt
       fits = shares
