@@ -22,3 +22,12 @@ SPEC.md leaves these open. Each is followed by the answer that the program gives
 5. No gate is ever driven past its target, or back beyond where it started.
 6. I get a whole order that the old replay accepts, or nothing: never part of one.
 7. If the gates start within my limits and a safe order exists, I get one.
+
+## Other rules
+- Of gates that have equally far to go, those nearest the middle of the dam move first.
+- Like gates that make the same move get stages of nearly equal size. Where the distances differ, the
+  last stages may be small trims, since a record has only one step.
+- If every gate is already at its target, the order has no stages.
+- A gate that's out of service and has a different target is refused, and not skipped.
+- A request with an unknown or repeated field is refused, so that a misspelled mark isn't ignored.
+- `--out` may not name the request's own file.
