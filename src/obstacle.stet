@@ -20,7 +20,8 @@ pub Obstacle is Shown {
       :target_gap(left) =>
         "the targets of gates {left} and {left + 1} are further apart than neighbor_gap"
       :notch_too_large(gate) => "one notch of gate {gate} changes the flow by more than flow_change"
-      :all_must_move_together => "with a neighbor_gap of 0 all gates move together, and one notch of that exceeds flow_change"
+      :all_must_move_together =>
+        "neighbor_gap is 0, so all gates move together, and one notch of all exceeds flow_change"
     }
   }
 }
