@@ -1,6 +1,7 @@
 import ./dams { dam, each_small_request, possible_request }
 import ./old_orders { Notch, OldOrders }
 import ./order_format
+import ./request { Limit }
 import ./safety
 
 // The stages as they appear in an order, such as "+2 XX.".
@@ -101,4 +102,45 @@ test "like gates that can't all move at once get the fewest stages, all within a
       }
     }
   }
+}
+
+// A bank of like gates that all make the same move.
+fn bank(gate_count: Size, present: Notch, target: Notch, gap: Limit, flow: Limit) -> Request {
+  dam(List.filled(gate_count, present), List.filled(gate_count, target), gap, flow)
+}
+
+test "a bank of gates moves together in even steps, with the smaller ones first" {
+  expect records(bank(11, 0, 3, 3, 3000)) == ["+1 XXXXXXXXXXX", "+2 XXXXXXXXXXX"]
+  expect records(bank(5, 0, 20, 9, 4500)) == ["+6 XXXXX", "+7 XXXXX", "+7 XXXXX"]
+  expect records(bank(5, 13, 0, 9, 1600))
+    == ["-2 XXXXX", "-2 XXXXX", "-3 XXXXX", "-3 XXXXX", "-3 XXXXX"]
+}
+
+test "a bank stays together, even if splitting it would take fewer stages" {
+  expect records(bank(5, 7, 0, 2, 900)) == List.filled(7, "-1 XXXXX")
+}
+
+test "the gates of a bank may differ in notch and in size, and needn't be side by side" {
+  var request = dam([0, 1, 5, 2, 3], [7, 8, 5, 9, 10], 5, 1500)
+  request.gates[1].flow_per_notch = 150
+  request.gates[2].out_of_service = true
+  request.gates[3].flow_per_notch = 150
+  expect records(request) == ["+2 XX.XX", "+2 XX.XX", "+3 XX.XX"]
+}
+
+test "a bank that opens takes turns with one that closes" {
+  (shut, open) = (List<Notch>.filled(5, 0), List<Notch>.filled(5, 20))
+  expect records(dam(open + shut, shut + open, 20, 4500)) == [
+    "+6 .....XXXXX",
+    "-6 XXXXX.....",
+    "+7 .....XXXXX",
+    "-7 XXXXX.....",
+    "+7 .....XXXXX",
+    "-7 XXXXX.....",
+  ]
+}
+
+test "gates aren't a bank if one notch of them all is too much, or their distances differ" {
+  expect records(bank(4, 0, 1, 1, 399)) == ["+1 .XX.", "+1 X..X"]
+  expect records(dam([0, 0], [10, 7], 9, 5000)) == ["+7 XX", "+3 X."]
 }
