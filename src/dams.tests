@@ -60,3 +60,39 @@ pub fn possible_request(seed: u64) -> Request {
   spare = rng.below([1, 100, 1000, 100_000][rng.below(4)])
   Request { limits: Limits { neighbor_gap: gap, flow_change: least + spare }, gates }
 }
+
+// A request that has no obstacle, in which the gates that open all have one distance to go, and so
+// do those that close. The flow limit is often near a whole step of either set, and the neighbor
+// limit is often as tight as it can be.
+pub fn request_with_banks(seed: u64) -> Request {
+  var rng = random.new(seed), gates = List<Gate>()
+  moves = [1 + rng.below(40), -1 - rng.below(40), 0]
+  first_move = rng.below(2)
+  move_count = 1 + rng.below(3)
+  spread = [1, 3, 30][rng.below(3)]
+  for _ in 0..=rng.below(24) {
+    move = moves[(first_move + rng.below(move_count)) % 3]
+    present = 40 + rng.below(spread)
+    gates.push(Gate {
+      present,
+      target: present + move,
+      flow_per_notch: [1, 70, 100, 100, 350][rng.below(5)],
+      out_of_service: move == 0 and rng.below(2) == 0,
+    })
+  }
+
+  var gap = 0
+  for i in 1..gates.size {
+    gap = max(gap, (gates[i].present - gates[i - 1].present).abs())
+    gap = max(gap, (gates[i].target - gates[i - 1].target).abs())
+  }
+
+  flows = gates.map(gate => Int(gate.flow_per_notch))
+  least = if gap == 0 { flows.sum() } else { flows.max() else panic("there's a gate") }
+  chosen = moves[rng.below(2)]
+  notch =
+    gates.filter(gate => gate.target - gate.present == chosen).sum(gate => gate.flow_per_notch)
+  flow = notch * (1 + rng.below(11)) + [-1, 0, rng.below(notch + 1)][rng.below(3)]
+  limits = Limits { neighbor_gap: gap + [0, 0, 9][rng.below(3)], flow_change: max(flow, least) }
+  Request { limits, gates }
+}

@@ -1,4 +1,6 @@
-// Divides a request into stages. Nothing here is trusted: the order is replayed and checked later.
+// Divides a request into stages. They aren't trusted to be safe: the order is replayed and checked
+// later.
+import ./balance
 import ./obstacle
 import ./order_format { Stage }
 import ./request { Request }
@@ -6,6 +8,8 @@ import ./sweep { Move }
 
 // Fails with an Obstacle if there's no order.
 pub fn stages(request: Request) -> List<Stage> {
+  claim if succeeds { balance.is_balanced(request, result) }
+
   if obstacle.find(request) is some(found) { fail found }
   interleave(sweep.moves(request, :opening), sweep.moves(request, :closing))
 }

@@ -1,4 +1,4 @@
-import ./dams { dam, each_small_request, possible_request }
+import ./dams { dam, each_small_request, possible_request, request_with_banks }
 import ./old_orders { Notch, OldOrders }
 import ./order_format
 import ./request { Limit }
@@ -143,4 +143,42 @@ test "a bank that opens takes turns with one that closes" {
 test "gates aren't a bank if one notch of them all is too much, or their distances differ" {
   expect records(bank(4, 0, 1, 1, 399)) == ["+1 .XX.", "+1 X..X"]
   expect records(dam([0, 0], [10, 7], 9, 5000)) == ["+7 XX", "+3 X."]
+}
+
+// Expects the rule for a bank of the openings that the old replay reports, if the gates that go in
+// the direction of `sign` are one.
+fn expect_bank_rule(request: Request, history: [List<Notch>], sign: Int) {
+  to_go = request.gates.map(gate => max((gate.target - gate.present) * sign, 0))
+  notches = to_go.max() else panic("there's a gate")
+  var flow = 0
+  for i, gate in request.gates {
+    if to_go[i] > 0 { flow += gate.flow_per_notch }
+  }
+
+  is_alike = to_go.all(each => each == 0 or each == notches)
+  if notches == 0 or not is_alike or flow > request.limits.flow_change { return }
+
+  var steps = List<Int>()
+  for stage in 1..history.size {
+    moved = List.filled_by(to_go.size, i => (history[stage][i] - history[stage - 1][i]) * sign)
+    step = moved.max() else panic("there's a gate")
+    if step <= 0 { continue }
+    expect moved == to_go.map(each => if each > 0 { step } else { 0 })
+    steps.push(step)
+  }
+
+  expect steps.is_sorted() and steps[steps.size - 1] - steps[0] <= 1
+
+  // With one stage fewer, some step would be at least this long.
+  if steps.size > 1 {
+    longer = notches.ceil_div(steps.size - 1)
+    expect longer > 9 or longer * flow > request.limits.flow_change
+  }
+}
+
+test "any bank moves together, safely, in the fewest and most even steps" (seed: u64) {
+  request = request_with_banks(seed)
+  history = replayed(request)
+  expect safety.check(request, history) succeeds
+  for sign in [1, -1] { expect_bank_rule(request, history, sign) }
 }
