@@ -4,7 +4,7 @@
 // that closes only ever moves from its present value toward its target value, and both of those are
 // within the limit.
 import ./order_format { Stage, max_step }
-import ./request { Limits, Request }
+import ./request { Gate, Limits, Request }
 
 pub table Direction | sign: Int {
   opening           | 1
@@ -19,10 +19,48 @@ type Climber { level: Int, left: Int, flow_per_notch: Int }
 type Sweep { direction: Direction, limits: Limits, gates: List<Climber> }
 
 // The request must have no obstacle.
+pub fn moves(request: Request, direction: Direction) -> List<Move> {
+  bank_moves(request, direction) else gentlest_moves(request, direction)
+}
+
+// The gates that go one way are a bank if they all have equally far to go, and one notch of them
+// all is within the flow limit. Returns none if they aren't.
 //
+// The neighbor limit can't shorten a bank's steps. Its gates keep their differences, and the
+// difference from any other gate only moves from its present value toward its target value.
+fn bank_moves(request: Request, direction: Direction) -> List<Move>? {
+  Request { gates, limits } = request
+  first = try gates.first_where(gate => to_go(gate, direction) > 0)
+  notches = to_go(first, direction)
+  if gates.any(gate => to_go(gate, direction) > 0 and to_go(gate, direction) != notches) {
+    return none
+  }
+
+  notch_flow = gates.sum(gate => if to_go(gate, direction) > 0 { gate.flow_per_notch } else { 0 })
+  if notch_flow > limits.flow_change { return none }
+
+  group = gates.map(gate => to_go(gate, direction) > 0)
+  even_steps(notches, min(limits.flow_change / notch_flow, max_step)).map(step => Move {
+    stage: Stage { step: step * direction.sign, group },
+    flow: step * notch_flow,
+  })
+}
+
+// Divides a distance into the fewest steps, as evenly as it can, with the smaller ones first.
+fn even_steps(notches: Int, longest: Int) -> List<Int> {
+  count = notches.ceil_div(longest)
+  short = notches / count
+  List.filled(count - notches % count, short) + List.filled(notches % count, short + 1)
+}
+
+// How many notches a gate has to move in this direction.
+fn to_go(gate: Gate, direction: Direction) -> Int {
+  max((gate.target - gate.present) * direction.sign, 0)
+}
+
 // Filling each stage to the limit can leave a trickle for the last one. So this searches for the
 // gentlest pace that takes no more stages than that does.
-pub fn moves(request: Request, direction: Direction) -> List<Move> {
+fn gentlest_moves(request: Request, direction: Direction) -> List<Move> {
   var best = Sweep.new(request, direction).paced(1)
   stage_count = best.size
 
@@ -58,22 +96,21 @@ fn Sweep.paced(take self, shares: Int) -> List<Move> {
   planned
 }
 
-// A budget with which some gate is sure to be able to move.
+// A budget with which some gate is sure to be able to move. Only a neighbor gap of 0 could keep
+// every gate from moving alone, and then they're a bank.
 fn Sweep.least_budget(self) -> Int {
-  var largest = 0, together = 0
+  var largest = 0
   for gate in @gates {
-    if gate.left == 0 { continue }
-    largest = max(largest, gate.flow_per_notch)
-    together += gate.flow_per_notch
+    if gate.left > 0 { largest = max(largest, gate.flow_per_notch) }
   }
 
-  if @limits.neighbor_gap == 0 { together } else { largest }
+  largest
 }
 
 fn Sweep.new(request: Request, direction: Direction) -> Sweep {
   gates = request.gates.map(gate => Climber {
     level: gate.present * direction.sign,
-    left: max((gate.target - gate.present) * direction.sign, 0),
+    left: to_go(gate, direction),
     flow_per_notch: gate.flow_per_notch,
   })
 
