@@ -18,11 +18,26 @@ pub fn stages(request: Request) -> List<Stage> {
 // the direction that has done the smaller share of its flow. The total flow then stays within one
 // stage's change of the range from its present value to its target.
 fn interleave(openings: [Move], closings: [Move]) -> List<Stage> {
+  proved require every opening in openings { opening.stage.step > 0 }
+  proved require every closing in closings { closing.stage.step < 0 }
+  claim result.filter(stage => stage.step > 0) == openings.map(move => move.stage)
+  claim result.filter(stage => stage.step < 0) == closings.map(move => move.stage)
+
   to_open = i128(openings.sum(move => move.flow))
   to_close = i128(closings.sum(move => move.flow))
   var merged = List<Stage>(), opened = 0, closed = 0, next_closing = 0
-  for opening in openings {
+  for at, opening in openings {
+    invariant 0 <= next_closing <= closings.size
+    invariant merged.filter(stage => stage.step > 0) == openings[..at].map(move => move.stage)
+    invariant merged.filter(stage => stage.step < 0)
+      == closings[..next_closing].map(move => move.stage)
+
     while closed * to_open < opened * to_close {
+      invariant 0 <= next_closing <= closings.size
+      invariant merged.filter(stage => stage.step > 0) == openings[..at].map(move => move.stage)
+      invariant merged.filter(stage => stage.step < 0)
+        == closings[..next_closing].map(move => move.stage)
+
       merged.push(closings[next_closing].stage)
       closed += closings[next_closing].flow
       next_closing += 1
@@ -32,6 +47,13 @@ fn interleave(openings: [Move], closings: [Move]) -> List<Stage> {
     opened += opening.flow
   }
 
-  for closing in closings[next_closing..] { merged.push(closing.stage) }
+  for at, closing in closings[next_closing..] {
+    invariant merged.filter(stage => stage.step > 0) == openings.map(move => move.stage)
+    invariant merged.filter(stage => stage.step < 0)
+      == closings[..next_closing + at].map(move => move.stage)
+
+    merged.push(closing.stage)
+  }
+
   merged
 }

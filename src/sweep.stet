@@ -3,6 +3,7 @@
 // The two directions can be planned apart. The difference between a gate that opens and a neighbor
 // that closes only ever moves from its present value toward its target value, and both of those are
 // within the limit.
+import ./balance
 import ./order_format { Stage, max_step }
 import ./request { Gate, Limits, Request }
 
@@ -14,12 +15,19 @@ pub table Direction | sign: Int {
 // A stage, and the size of the change in flow that it makes.
 pub data Move { stage: Stage, flow: Int }
 
+pub spec fn all_go(direction: Direction, moves: [Move]) -> Bool {
+  every move in moves { move.stage.step * direction.sign > 0 }
+}
+
 // Closing is planned as opening, with every notch negated. So a gate's level only ever rises.
 type Climber { level: Int, left: Int, flow_per_notch: Int }
 type Sweep { direction: Direction, limits: Limits, gates: List<Climber> }
 
 // The request must have no obstacle.
 pub fn moves(request: Request, direction: Direction) -> List<Move> {
+  claim all_go(direction, result)
+  claim balance.keeps_bank_rule(request, direction.sign, result.map(move => move.stage))
+
   bank_moves(request, direction) else gentlest_moves(request, direction)
 }
 
@@ -29,6 +37,9 @@ pub fn moves(request: Request, direction: Direction) -> List<Move> {
 // The neighbor limit can't shorten a bank's steps. Its gates keep their differences, and the
 // difference from any other gate only moves from its present value toward its target value.
 fn bank_moves(request: Request, direction: Direction) -> List<Move>? {
+  claim if result is some(found) { all_go(direction, found) }
+  claim balance.keeps_bank_rule(request, direction.sign, (result else []).map(move => move.stage))
+
   Request { gates, limits } = request
   first = try gates.first_where(gate => to_go(gate, direction) > 0)
   notches = to_go(first, direction)
@@ -48,6 +59,13 @@ fn bank_moves(request: Request, direction: Direction) -> List<Move>? {
 
 // Divides a distance into the fewest steps, as evenly as it can, with the smaller ones first.
 fn even_steps(notches: Int, longest: Int) -> List<Int> {
+  proved require notches > 0 and longest > 0
+  claim result.sum() == notches and (result.size - 1) * longest < notches
+  claim every step in result { 1 <= step <= longest }
+  claim every later in 0..result.size {
+    every earlier in 0..later { 0 <= result[later] - result[earlier] <= 1 }
+  }
+
   count = notches.ceil_div(longest)
   short = notches / count
   List.filled(count - notches % count, short) + List.filled(notches % count, short + 1)
@@ -61,6 +79,8 @@ fn to_go(gate: Gate, direction: Direction) -> Int {
 // Filling each stage to the limit can leave a trickle for the last one. So this searches for the
 // gentlest pace that takes no more stages than that does.
 fn gentlest_moves(request: Request, direction: Direction) -> List<Move> {
+  claim all_go(direction, result)
+
   var best = Sweep.new(request, direction).paced(1)
   stage_count = best.size
 
@@ -82,6 +102,8 @@ fn gentlest_moves(request: Request, direction: Direction) -> List<Move> {
 // Divides the whole change in flow into equal shares, and releases one for each stage. A stage may
 // use whatever has been released and not yet used, up to the limit.
 fn Sweep.paced(take self, shares: Int) -> List<Move> {
+  claim all_go(old @direction, result)
+
   total = @gates.sum(gate => gate.left * gate.flow_per_notch)
   var planned = List<Move>(), used = 0
   while used < total {
@@ -129,6 +151,8 @@ fn Sweep.apply(edit self, stage: Stage) {
 // little are better balanced than a few moving a lot, so it stops once a group has used most of the
 // budget and had to leave gates out.
 fn Sweep.best_move(self, budget: Int) -> Move {
+  claim result.stage.step * @direction.sign > 0
+
   queue = @queue()
   var best = @gather(queue, 1, budget)
   if best.flow == 0 {
