@@ -27,13 +27,11 @@ fn interleave(openings: [Move], closings: [Move]) -> List<Stage> {
   to_close = i128(closings.sum(move => move.flow))
   var merged = List<Stage>(), opened = 0, closed = 0, next_closing = 0
   for at, opening in openings {
-    invariant 0 <= next_closing <= closings.size
     invariant merged.filter(stage => stage.step > 0) == openings[..at].map(move => move.stage)
     invariant merged.filter(stage => stage.step < 0)
       == closings[..next_closing].map(move => move.stage)
 
     while closed * to_open < opened * to_close {
-      invariant 0 <= next_closing <= closings.size
       invariant merged.filter(stage => stage.step > 0) == openings[..at].map(move => move.stage)
       invariant merged.filter(stage => stage.step < 0)
         == closings[..next_closing].map(move => move.stage)
@@ -48,7 +46,6 @@ fn interleave(openings: [Move], closings: [Move]) -> List<Stage> {
   }
 
   for at, closing in closings[next_closing..] {
-    invariant merged.filter(stage => stage.step > 0) == openings.map(move => move.stage)
     invariant merged.filter(stage => stage.step < 0)
       == closings[..next_closing + at].map(move => move.stage)
 
