@@ -31,6 +31,7 @@ test "a move that's too long for one record is divided" {
 
 test "many gates move a little, before a few move a lot" {
   expect records(dam([0, 0, 0], [3, 3, 3], 9, 300)) == ["+1 XXX", "+1 XXX", "+1 XXX"]
+  expect records(dam([0, 0, 0], [3, 3, 2], 9, 300)) == ["+1 XX.", "+1 XXX", "+1 XXX"]
 }
 
 test "gates take turns from the middle outward" {
@@ -87,6 +88,7 @@ test "the river neither surges nor runs dry on the way" (seed: u64) {
 test "the last stage isn't left with a trickle" {
   expect records(dam([0, 0], [10, 10], 9, 5000)) == ["+5 XX", "+5 XX"]
   expect records(dam([10], [0], 9, 400)) == ["-3 X", "-3 X", "-4 X"]
+  expect records(dam([0, 0], [12, 2], 12, 5000)) == ["+2 XX", "+5 X.", "+5 X."]
   expect records(dam([0, 0, 0, 0], [1, 1, 1, 1], 1, 300)) == ["+1 .XX.", "+1 X..X"]
 }
 
@@ -145,8 +147,13 @@ test "gates aren't a bank if one notch of them all is too much, or their distanc
   expect records(dam([0, 0], [10, 7], 9, 5000)) == ["+7 XX", "+3 X."]
 }
 
-// Expects the rule for a bank of the openings that the old replay reports, if the gates that go in
-// the direction of `sign` are one.
+test "one direction can be a bank when the other isn't" {
+  expect records(dam([0, 0, 10, 7], [20, 20, 0, 0], 20, 5000))
+    == ["+6 XX..", "-7 ..XX", "+7 XX..", "+7 XX..", "-3 ..X."]
+}
+
+// If the gates that go in the direction of `sign` are a bank, the openings that the old replay
+// reports must keep the rule for one.
 fn expect_bank_rule(request: Request, history: [List<Notch>], sign: Int) {
   to_go = request.gates.map(gate => max((gate.target - gate.present) * sign, 0))
   notches = to_go.max() else panic("there's a gate")

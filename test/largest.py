@@ -52,6 +52,7 @@ def main():
 
     assert check("one notch at a time", shut, full, huge, 1, 1_000_000) == GATES * TOP
     assert check("all together", full, shut, huge, 0, 2**63 - 1) == TOP // 9
+    assert check("a bank, one notch at a time", shut, full, mixed, TOP, 2 * sum(mixed) - 1) == TOP
     check("mixed gates", full, shut, mixed, 1, 1_000_000)
     check("a slope reversed", slope, slope[::-1], huge, 15, 1_999_999)
     check("scattered, with some out of service", slope, scattered, mixed, TOP, 5_000_000)
