@@ -1,18 +1,7 @@
 # Notes
 
 ## Open questions
-SPEC.md leaves these open. Each is followed by the answer that the program gives today.
-
-1. **What if the present openings already break the neighbor limit?** The request is refused,
-   even if one stage could bring them back within it. To rehearse that, supply a wider limit.
-2. **Is a gate that's out of service still a neighbor?** Yes, since the water doesn't care why
-   a gate is shut. So it limits how far the gates beside it can move.
-3. **What is a stage?** One record. Its gates move together, so the limits are judged after each
-   record, and not between the gates of one record as the old replay works through them.
-4. **What is a flow change?** The change in the whole spillway's flow in one stage, up or down.
-   Each gate passes a fixed flow per notch, whatever the reservoir's level.
-5. **What is balanced?** The gates with the furthest to go move first, the change in flow is spread
-   over the stages, and opening and closing take turns. That can cost more stages than the fewest.
+None.
 
 ## Rules that must always hold
 1. Replaying my order takes every gate from its present notch to exactly the one I asked for.
@@ -22,11 +11,19 @@ SPEC.md leaves these open. Each is followed by the answer that the program gives
 5. No gate is ever driven past its target, or back beyond where it started.
 6. I get a whole order that the old replay accepts, or nothing: never part of one.
 7. If the gates start within my limits and a safe order exists, I get one.
+8. Gates that all go the same distance the same way move together, in steps within a notch of each
+   other, whenever my flow limit lets them. README.md has the whole rule, under "Balance".
 
 ## Other rules
-- Of gates that have equally far to go, those nearest the middle of the dam move first.
-- Like gates that make the same move get stages of nearly equal size. Where the distances differ, the
-  last stages may be small trims, since a record has only one step.
+- If the present openings already break the neighbor limit, the request is refused, even if one
+  stage could bring them back within it. To rehearse that, supply a wider limit.
+- A gate that's out of service is still a neighbor, so it limits how far the gates beside it move.
+- A stage is one record. Its gates move together, so the limits are judged after each record, and
+  not between the gates of one record as the old replay works through them.
+- A flow change is the change in the whole spillway's flow in one stage, up or down. Each gate
+  passes a fixed flow per notch, whatever the reservoir's level.
+- Outside a bank, of gates that have equally far to go, those nearest the middle of the dam have the
+  first chance to move.
 - If every gate is already at its target, the order has no stages.
 - A gate that's out of service and has a different target is refused, and not skipped.
 - A request with an unknown or repeated field is refused, so that a misspelled mark isn't ignored.

@@ -53,6 +53,25 @@ legacy/orders.h describes the format.
 
 After 1, 2 or 4 no order is printed, and a file that's already at `--out` is left as it was.
 
+## Balance
+The gates that have to open are a *bank* if they all have the same number of notches to go, and one
+notch of all of them together is within `flow_change`. Their present notches and flows per notch may
+differ. Then:
+- Every opening stage moves all of those gates.
+- There are as few such stages as `flow_change` and the nine-notch record allow, though splitting
+  the bank might take fewer.
+- Their steps differ by at most one notch, and the smaller steps come first.
+
+The same goes, separately, for the gates that have to close. So five gates that each pass 100 a
+notch, under a `flow_change` of 4500, go from 0 to 20 by `+6`, `+7` and `+7`.
+
+In a direction whose gates aren't a bank, those with the furthest to go have the first chance to
+move, and the planner tries to spread the change in flow over the stages. Those stages may still be
+very unequal, even for gates that make the same move, and there may be more than the fewest.
+
+Either way, opening and closing take turns: each stage comes from the direction that has done the
+smaller share of its change in flow.
+
 ## How sure it is
 **Checked on every run.** The old replay plays the order, and the openings that it reports must
 - start at the present notches, and end at exactly the targets;
@@ -62,15 +81,18 @@ After 1, 2 or 4 no order is printed, and a file that's already at `--out` is lef
 - keep each gate between its present notch and its target.
 
 **Proved.** That check passes exactly when those five things hold. The only bytes that the command
-saves or prints as an order are ones that were replayed and passed it.
+saves or prints as an order are ones that were replayed and passed it. Whenever the planner returns
+stages, those of a bank keep the three rules under "Balance".
 
 **Only tested.**
 - The C module, and so that the openings it reports are what the order says. It runs in a sandbox.
-- That the request is read correctly, and that the format matches the old writer's byte for byte.
+- That the request is read correctly, that the planned stages are the records that get written, and
+  that the format matches the old writer's byte for byte.
 - That an order is found whenever one exists and the gates start within the limits. This is compared
   with a search of every order on three-gate dams, and tried on larger random ones.
-- That the stages are balanced, and that the total flow stays within one `flow_change` of the range
-  from its present value to its target.
+- How gates that aren't a bank are grouped, and that opening and closing take turns, on examples.
+- That the total flow stays within one `flow_change` of the range from its present value to its
+  target.
 - That a crash, a failing disk or a second run never leaves part of an order in the file.
 
 The longest possible order, of 63,936 stages, takes about four seconds.
