@@ -13,17 +13,40 @@ import ./request { Request }
 import ./safety { Breach }
 
 // **Nothing unchecked is written.** The only bytes that are saved or printed as an order are ones
-// that the old replay has played, and whose history is safe for the request that was read.
+// that the old replay has played, and whose history is safe for the request in the REQUEST file.
 claim before io.save(_, bytes) { is_checked(bytes) }
 claim before io.write_stdout(bytes) { is_checked(bytes) }
 claim never uses files except [files.read, io.save]
 claim never uses Stdout except [io.write_stdout, cli.read, cli.report]
 
+// **It goes where it was asked to,** by a save that survives a power cut, and never over the
+// request.
+claim before io.save(path, _, is_durable) { is_durable and is_out_file(path) }
+
+claim before io.write_stdout(_) {
+  any cli.read<Options> returned options { options.out is none }
+}
+
 spec fn is_checked(bytes: [u8]) -> Bool {
-  any request.parse(_) returned asked {
-    any OldOrders.replay(order) returned history {
-      order.bytes == bytes and safety.is_safe(asked, history)
-    }
+  any request.parse(source) returned asked {
+    is_request_file(source)
+      and any OldOrders.replay(order) returned history {
+        order.bytes == bytes and safety.is_safe(asked, history)
+      }
+  }
+}
+
+spec fn is_request_file(source: [u8]) -> Bool {
+  any cli.read<Options> returned options {
+    any io.read(path) returned contents { path == options.request.path() and contents == source }
+  }
+}
+
+spec fn is_out_file(path: Path) -> Bool {
+  any cli.read<Options> returned options {
+    options.out is some(out)
+      and path == out.path()
+      and io.is_same_file(options.request.path(), path) returned false
   }
 }
 

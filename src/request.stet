@@ -27,7 +27,11 @@ pub data Request { limits: Limits, gates: Gates }
 Request is Json
 
 // Reading is strict, or a misspelled "out_of_service" would leave its gate free to move.
-pub fn parse(source: [u8]) -> Request { json.decode_strict<Request>(source) }
+pub fn parse(source: [u8]) -> Request {
+  claim if succeeds { json.means_strictly(json.unmarked(source), result) }
+
+  json.decode_strict<Request>(source)
+}
 
 pub fn Request.present(self) -> List<Notch> { @gates.map(gate => gate.present) }
 pub fn Request.target(self) -> List<Notch> { @gates.map(gate => gate.target) }
