@@ -110,6 +110,15 @@ fn failed_check(reason: Str) -> Failure {
 }
 
 fn main() -> u8 {
+  // **The exit code tells what was written:** one order for 0, one attempt that failed for 3, and
+  // no attempt for 1, 2 or 4. Only a call for help ends the program without returning from here.
+  claim result <= 4
+  claim io.save.calls.size + io.write_stdout.calls.size <= 1
+  claim (result == 0) == (io.save returned _ or io.write_stdout returned _)
+  claim (result == 3) == (io.save failed _ or io.write_stdout failed _)
+  claim if result is 1 | 2 | 4 { io.save never called and io.write_stdout never called }
+  claim never uses Exit except [cli.read]
+
   options = cli.read<Options>("spillway") catch e { return cli.report(e) }
   run(options) catch e {
     return io.report(e.trouble.exit_code, "spillway: {system.unquoted_line(e.message)}")
