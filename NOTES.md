@@ -8,7 +8,7 @@ None.
 2. After every stage, no two neighboring gates are further apart than my limit.
 3. No stage changes the flow by more than my limit.
 4. A gate that I marked out of service never moves.
-5. No gate is ever driven past its target, or back beyond where it started.
+5. A gate only ever moves toward its target: never past it, and never back.
 6. I get a whole order that the old replay accepts, or nothing: never part of one.
 7. If the gates start within my limits and a safe order exists, I get one.
 8. Gates that all go the same distance the same way move together, in steps within a notch of each

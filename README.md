@@ -78,7 +78,7 @@ smaller share of its change in flow.
 - keep neighboring gates within `neighbor_gap` after every stage;
 - never change the flow by more than `flow_change` in one stage;
 - never move a gate that's out of service;
-- keep each gate between its present notch and its target.
+- move some gate in every stage, and only toward its target: never past it, and never back.
 
 **Proved.** That check passes exactly when those five things hold. The only bytes that the command
 saves or prints as an order are ones that were replayed and passed it. Whenever the planner returns

@@ -9,7 +9,7 @@ pub spec fn is_safe(request: Request, history: [List<Notch>]) -> Bool {
   history.size >= 1
     and (every openings in history { is_allowed(request, openings) })
     and has_right_ends(request.gates, history[0], history[history.size - 1])
-    and every stage in 1..history.size { is_gradual(request, history[stage - 1], history[stage]) }
+    and every stage in 1..history.size { may_follow(request, history[stage - 1], history[stage]) }
 }
 
 spec fn has_right_ends(gates: [Gate], first: [Notch], last: [Notch]) -> Bool {
@@ -34,6 +34,19 @@ spec fn may_stand_at(gate: Gate, notch: Int) -> Bool {
   }
 }
 
+spec fn may_follow(request: Request, before: [Notch], after: [Notch]) -> Bool {
+  is_gradual(request, before, after) and is_progress(request.gates, before, after)
+}
+
+// Some gate moves, and none moves away from its target.
+spec fn is_progress(gates: [Gate], before: [Notch], after: [Notch]) -> Bool {
+  before != after and every i in 0..gates.size {
+    distance(gates[i], after.get(i) else 0) <= distance(gates[i], before.get(i) else 0)
+  }
+}
+
+spec fn distance(gate: Gate, notch: Int) -> Int { (gate.target - notch).abs() }
+
 spec fn is_gradual(request: Request, before: [Notch], after: [Notch]) -> Bool {
   change = total_flow(request.gates, after) - total_flow(request.gates, before)
   change.abs() <= request.limits.flow_change
@@ -49,6 +62,8 @@ pub table Breach | message: Str {
   wrong_gates    | "it has the wrong number of gates"
   out_of_service | "it moves a gate that's out of service"
   overshoot      | "it takes a gate beyond its present or target notch"
+  reversal       | "it moves a gate away from its target"
+  idle_stage     | "it has a stage that moves no gate"
   neighbor_gap   | "it takes two neighboring gates too far apart"
   flow_change    | "it changes the flow too much in one stage"
 }
@@ -65,10 +80,20 @@ pub fn check(request: Request, history: [List<Notch>]) {
     if history[history.size - 1][i] != gate.target { fail Breach.wrong_end }
   }
 
-  for stage in 1..history.size {
-    change = flow(request.gates, history[stage]) - flow(request.gates, history[stage - 1])
-    if change.abs() > request.limits.flow_change { fail Breach.flow_change }
+  for stage in 1..history.size { check_stage(request, history[stage - 1], history[stage]) }
+}
+
+fn check_stage(request: Request, before: [Notch], after: [Notch]) {
+  require before.size == request.gates.size and after.size == request.gates.size
+  claim succeeds == may_follow(request, before, after)
+
+  if before == after { fail Breach.idle_stage }
+  for i, gate in request.gates {
+    if (gate.target - after[i]).abs() > (gate.target - before[i]).abs() { fail Breach.reversal }
   }
+
+  change = flow(request.gates, after) - flow(request.gates, before)
+  if change.abs() > request.limits.flow_change { fail Breach.flow_change }
 }
 
 fn check_openings(request: Request, openings: [Notch]) {
@@ -104,4 +129,21 @@ pub proof fn does_no_harm(request: Request, history: [List<Notch>], gate: Size, 
   require gate < request.gates.size and a < history.size and b < history.size
   claim if request.gates[gate].out_of_service { history[a][gate] == history[b][gate] }
   claim history[a][gate] <= max(history[0][gate], history[history.size - 1][gate])
+}
+
+// **No hunting.** A gate that has opened a notch never closes one later, or the other way round.
+pub proof fn never_turns_back(
+  request: Request,
+  history: [List<Notch>],
+  gate: Size,
+  a: Size,
+  b: Size,
+) {
+  require is_safe(request, history)
+  require gate < request.gates.size and a <= b < history.size
+  claim history[0][gate] <= history[a][gate] <= history[b][gate]
+    or history[0][gate] >= history[a][gate] >= history[b][gate]
+  decreases b
+
+  if a < b { never_turns_back(request, history, gate, a, b - 1) }
 }

@@ -27,6 +27,16 @@ test breach {
   dam, [[1, 3, 2], [4, 3, 2], [4, 2, 2]]         => :flow_change
 }
 
+test "a gate may not turn back, even between its present notch and its target" {
+  expect breach(dam, [[1, 3, 2], [3, 3, 2], [2, 3, 2], [2, 2, 2], [4, 2, 2]]) == :reversal
+  expect breach(dam, [[1, 3, 2], [1, 2, 2], [1, 3, 2], [3, 3, 2], [3, 2, 2], [4, 2, 2]])
+    == :reversal
+}
+
+test "every stage has to move a gate" {
+  expect breach(dam, [[1, 3, 2], [3, 3, 2], [3, 3, 2], [3, 2, 2], [4, 2, 2]]) == :idle_stage
+}
+
 test "each limit may be met exactly, and not passed, in either direction" {
   (from, to) = each(([Notch(0), 0], [Notch(2), 2]), ([Notch(2), 2], [Notch(0), 0]))
   gates = [0, 1].map(i => Gate { present: from[i], target: to[i], flow_per_notch: 100 })
