@@ -1,6 +1,8 @@
 // Finds what rules out every order for a request, so that the dispatcher can be told what to
 // change.
-import ./request { Request }
+import ./order_format { Stage }
+import ./request { Gate, Request }
+import ./rules
 
 // Gates are numbered from 1 here, as a dispatcher counts them.
 pub type Obstacle =
@@ -26,10 +28,30 @@ pub Obstacle is Shown {
   }
 }
 
+// The request has no obstacle.
+pub spec fn is_clear(request: Request) -> Bool {
+  Request { gates, limits } = request
+  (every gate in gates {
+    gate.target == gate.present
+      or (not gate.out_of_service and gate.flow_per_notch <= limits.flow_change)
+  })
+    and (every i in 1..gates.size {
+      (gates[i - 1].present - gates[i].present).abs() <= limits.neighbor_gap
+        and (gates[i - 1].target - gates[i].target).abs() <= limits.neighbor_gap
+    })
+    and (limits.neighbor_gap > 0 or flow_of_moving(gates) <= limits.flow_change)
+}
+
+pub spec fn flow_of_moving(gates: [Gate]) -> Int {
+  gates.sum(gate => if gate.target == gate.present { 0 } else { gate.flow_per_notch })
+}
+
 // If there's no obstacle, an order exists. Of the gates that still have to open, the lowest can
 // always open a notch without leaving a neighbor too far behind, and likewise the highest can
 // always close. Only a neighbor gap of 0 forces gates to move together.
 pub fn find(request: Request) -> Obstacle? {
+  claim (result is none) == is_clear(request)
+
   Request { gates, limits } = request
   if gates.find_where(gate => gate.out_of_service and gate.target != gate.present) is some(i) {
     return :out_of_service(i + 1)
@@ -53,4 +75,34 @@ pub fn find(request: Request) -> Obstacle? {
   }
 
   none
+}
+
+// **An obstacle rules out every order,** even one that moves gates away from their targets.
+pub proof fn is_clear_if_possible(request: Request, stages: [Stage]) {
+  require rules.keeps_limits(request, stages)
+  claim is_clear(request)
+
+  Request { gates, limits } = request
+  prove rules.ends_within_gap(request, stages[..0])
+  prove rules.ends_within_gap(request, stages[..stages.size])
+  prove every i, gate in gates {
+    gate.target == gate.present
+      or (not gate.out_of_service and gate.flow_per_notch <= limits.flow_change)
+  } by {
+    if stages.first_where(stage => stage.group.get(i) == true) is some(stage) {
+      prove gate.flow_per_notch <= rules.group_flow(gates, stage.group)
+    } else {
+      prove rules.travel(stages, i) == 0
+    }
+  }
+
+  if limits.neighbor_gap == 0 and stages.size > 0 {
+    // The gates are level before the first stage and after it, so it moves them all.
+    group = stages[0].group
+    prove rules.ends_within_gap(request, stages[..1])
+    prove every i in 0..gates.size { rules.travel(stages[..1], i) == rules.shift(stages[0], i) }
+    prove every i in 1..gates.size { group[i] == group[i - 1] }
+    prove every i in 0..gates.size { group[i] == group[0] }
+    prove flow_of_moving(gates) <= rules.group_flow(gates, group)
+  }
 }

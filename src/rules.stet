@@ -1,0 +1,43 @@
+// The rules that an order's records have to keep, with the meaning that legacy/orders.h gives a
+// record. They share no code with the planner, and don't rest on the C replay.
+import ./order_format { Stage }
+import ./request { Gate, Request }
+
+// Rules 1 to 4 in NOTES.md. Such an order may still send a gate the long way round.
+pub spec fn keeps_limits(request: Request, stages: [Stage]) -> Bool {
+  (every stage in stages { is_allowed(request, stage) })
+    and always_keeps_gap(request, stages)
+    and every i, gate in request.gates { gate.present + travel(stages, i) == gate.target }
+}
+
+pub spec fn is_allowed(request: Request, stage: Stage) -> Bool {
+  stage.group.size == request.gates.size
+    and stage.group.has(true)
+    and (every i, gate in request.gates { not (stage.group[i] and gate.out_of_service) })
+    and stage.step.abs() * group_flow(request.gates, stage.group) <= request.limits.flow_change
+}
+
+// What one notch passes, of all the gates in a group.
+pub spec fn group_flow(gates: [Gate], group: [Bool]) -> Int {
+  range_list(0, gates.size).sum(i => if group.get(i) == true { gates[i].flow_per_notch } else { 0 })
+}
+
+// At the start, and after each stage.
+pub spec fn always_keeps_gap(request: Request, stages: [Stage]) -> Bool {
+  every done in 0..=stages.size { ends_within_gap(request, stages[..done]) }
+}
+
+pub spec fn ends_within_gap(request: Request, stages: [Stage]) -> Bool {
+  every i in 1..request.gates.size {
+    left = request.gates[i - 1].present + travel(stages, i - 1)
+    right = request.gates[i].present + travel(stages, i)
+    (left - right).abs() <= request.limits.neighbor_gap
+  }
+}
+
+// How many notches the stages open a gate in all. It's negative if they close it.
+pub spec fn travel(stages: [Stage], gate: Int) -> Int { stages.sum(stage => shift(stage, gate)) }
+
+pub spec fn shift(stage: Stage, gate: Int) -> Int {
+  if stage.group.get(gate) == true { stage.step } else { 0 }
+}
