@@ -21,10 +21,14 @@ pub spec fn keeps_bank_rule(request: Request, sign: Int, stages: [Stage]) -> Boo
   }
 }
 
+pub spec fn has_bank(request: Request, sign: Int) -> Bool {
+  any gate in request.gates { is_bank(request, sign, to_go(gate, sign)) }
+}
+
 spec fn to_go(gate: Gate, sign: Int) -> Int { (gate.target - gate.present) * sign }
 
 // What one notch passes, of all the gates that go this way.
-spec fn bank_flow(gates: [Gate], sign: Int) -> Int {
+pub spec fn bank_flow(gates: [Gate], sign: Int) -> Int {
   gates.sum(gate => if to_go(gate, sign) > 0 { gate.flow_per_notch } else { 0 })
 }
 

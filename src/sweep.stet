@@ -3,9 +3,14 @@
 // The two directions can be planned apart. The difference between a gate that opens and a neighbor
 // that closes only ever moves from its present value toward its target value, and both of those are
 // within the limit.
+part proofs/sweep
+
 import ./balance
+import ./obstacle
+import ./old_orders { Notch, max_gates, max_notch }
 import ./order_format { Stage, max_step }
-import ./request { Gate, Limits, Request }
+import ./request { Gate, Limits, NotchFlow, Request }
+import ./rules
 
 pub table Direction | sign: Int {
   opening           | 1
@@ -19,24 +24,42 @@ pub spec fn all_go(direction: Direction, moves: [Move]) -> Bool {
   every move in moves { move.stage.step * direction.sign > 0 }
 }
 
+// The stages take the gates that go in this direction to their targets, within the limits, while
+// all the others stand still.
+pub spec fn is_sweep(request: Request, direction: Direction, stages: [Stage]) -> Bool {
+  is_under_way(request, direction, stages) and every i, gate in request.gates {
+    rules.travel(stages, i) * direction.sign
+      == max((gate.target - gate.present) * direction.sign, 0)
+  }
+}
+
+spec fn is_under_way(request: Request, direction: Direction, stages: [Stage]) -> Bool {
+  rules.always_keeps_gap(request, stages) and every stage in stages {
+    stage.step * direction.sign > 0 and rules.is_allowed(request, stage)
+  }
+}
+
 // Closing is planned as opening, with every notch negated. So a gate's level only ever rises.
-type Climber { level: Int, left: Int, flow_per_notch: Int }
+type Climber { level: Int, left: Notch, flow_per_notch: NotchFlow }
 type Sweep { direction: Direction, limits: Limits, gates: List<Climber> }
 
-// The request must have no obstacle.
 pub fn moves(request: Request, direction: Direction) -> List<Move> {
+  proved require obstacle.is_clear(request)
   claim all_go(direction, result)
   claim balance.keeps_bank_rule(request, direction.sign, result.map(move => move.stage))
+  claim if balance.has_bank(request, direction.sign) {
+    is_sweep(request, direction, result.map(move => move.stage))
+  } by {
+    bank_is_sweep(request, direction, result.map(move => move.stage))
+  }
 
   bank_moves(request, direction) else gentlest_moves(request, direction)
 }
 
 // The gates that go one way are a bank if they all have equally far to go, and one notch of them
 // all is within the flow limit. Returns none if they aren't.
-//
-// The neighbor limit can't shorten a bank's steps. Its gates keep their differences, and the
-// difference from any other gate only moves from its present value toward its target value.
 fn bank_moves(request: Request, direction: Direction) -> List<Move>? {
+  claim (result is not none) == balance.has_bank(request, direction.sign)
   claim if result is some(found) { all_go(direction, found) }
   claim balance.keeps_bank_rule(request, direction.sign, (result else []).map(move => move.stage))
 
