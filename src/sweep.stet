@@ -20,6 +20,8 @@ pub table Direction | sign: Int {
 // A stage, and the size of the change in flow that it makes.
 pub data Move { stage: Stage, flow: Int }
 
+pub spec fn stages_of(moves: [Move]) -> [Stage] { moves.map(move => move.stage) }
+
 pub spec fn all_go(direction: Direction, moves: [Move]) -> Bool {
   every move in moves { move.stage.step * direction.sign > 0 }
 }
@@ -46,14 +48,16 @@ type Sweep { direction: Direction, limits: Limits, gates: List<Climber> }
 pub fn moves(request: Request, direction: Direction) -> List<Move> {
   proved require obstacle.is_clear(request)
   claim all_go(direction, result)
-  claim balance.keeps_bank_rule(request, direction.sign, result.map(move => move.stage))
-  claim if balance.has_bank(request, direction.sign) {
-    is_sweep(request, direction, result.map(move => move.stage))
-  } by {
-    bank_is_sweep(request, direction, result.map(move => move.stage))
+  claim balance.keeps_bank_rule(request, direction.sign, stages_of(result))
+  claim is_sweep(request, direction, stages_of(result))
+
+  if bank_moves(request, direction) is some(found) {
+    proof bank_is_sweep(request, direction, stages_of(found))
+    return found
   }
 
-  bank_moves(request, direction) else gentlest_moves(request, direction)
+  proof starts_sound(request, direction)
+  gentlest_moves(request, direction)
 }
 
 // The gates that go one way are a bank if they all have equally far to go, and one notch of them
@@ -61,7 +65,7 @@ pub fn moves(request: Request, direction: Direction) -> List<Move> {
 fn bank_moves(request: Request, direction: Direction) -> List<Move>? {
   claim (result is not none) == balance.has_bank(request, direction.sign)
   claim if result is some(found) { all_go(direction, found) }
-  claim balance.keeps_bank_rule(request, direction.sign, (result else []).map(move => move.stage))
+  claim balance.keeps_bank_rule(request, direction.sign, stages_of(result else []))
 
   Request { gates, limits } = request
   first = try gates.first_where(gate => to_go(gate, direction) > 0)
@@ -102,15 +106,18 @@ fn to_go(gate: Gate, direction: Direction) -> Int {
 // Filling each stage to the limit can leave a trickle for the last one. So this searches for the
 // gentlest pace that takes no more stages than that does.
 fn gentlest_moves(request: Request, direction: Direction) -> List<Move> {
-  claim all_go(direction, result)
+  proved require Sweep.new(request, direction).is_sound() and obstacle.is_clear(request)
+  claim is_sweep(request, direction, stages_of(result))
 
-  var best = Sweep.new(request, direction).paced(1)
+  var best = paced_moves(request, direction, 1)
   stage_count = best.size
 
   var fits = 1, too_slow = stage_count + 1
   while too_slow - fits > 1 {
+    invariant is_sweep(request, direction, stages_of(best))
+
     shares = (fits + too_slow) / 2
-    attempt = Sweep.new(request, direction).paced(shares)
+    attempt = paced_moves(request, direction, shares)
     if attempt.size <= stage_count {
       best = attempt
       fits = shares
@@ -124,20 +131,30 @@ fn gentlest_moves(request: Request, direction: Direction) -> List<Move> {
 
 // Divides the whole change in flow into equal shares, and releases one for each stage. A stage may
 // use whatever has been released and not yet used, up to the limit.
-fn Sweep.paced(take self, shares: Int) -> List<Move> {
-  claim all_go(old @direction, result)
+fn paced_moves(request: Request, direction: Direction, shares: Int) -> List<Move> {
+  proved require Sweep.new(request, direction).is_sound() and obstacle.is_clear(request)
+  claim is_sweep(request, direction, stages_of(result))
 
-  total = @gates.sum(gate => gate.left * gate.flow_per_notch)
+  var sweep = Sweep.new(request, direction)
+  total = sweep.gates.sum(gate => gate.left * gate.flow_per_notch)
   var planned = List<Move>(), used = 0
+  proof starts_following(request, direction)
   while used < total {
+    invariant sweep.is_sound() and sweep.direction == direction
+    invariant sweep.follows(request, stages_of(planned))
+    invariant total - used == sweep.flow_left()
+
     released = total * (planned.size + 1) / shares
-    budget = min(max(released - used, @least_budget()), @limits.flow_change)
-    move = @best_move(budget)
-    @apply(move.stage)
+    budget = min(max(released - used, sweep.least_budget()), request.limits.flow_change)
+    move = sweep.best_move(budget)
+    spec before = sweep
+    sweep.apply(move.stage)
+    proof keeps_following(request, stages_of(planned), before, move.stage, sweep)
     used += move.flow
     planned.push(move)
   }
 
+  proof ends_as_sweep(request, stages_of(planned), sweep)
   planned
 }
 
@@ -163,7 +180,15 @@ fn Sweep.new(request: Request, direction: Direction) -> Sweep {
 }
 
 fn Sweep.apply(edit self, stage: Stage) {
+  proved require @can_move(stage.step.abs(), stage.group)
+  claim @is_after(old self, stage)
+
   for i, is_moved in stage.group {
+    invariant @gates.size == stage.group.size
+    invariant every j in 0..@gates.size {
+      @gates[j].is_after(old @gates[j], if j < i and stage.group[j] { stage.step.abs() } else { 0 })
+    }
+
     if not is_moved { continue }
     @gates[i].level += stage.step.abs()
     @gates[i].left -= stage.step.abs()
@@ -174,7 +199,11 @@ fn Sweep.apply(edit self, stage: Stage) {
 // little are better balanced than a few moving a lot, so it stops once a group has used most of the
 // budget and had to leave gates out.
 fn Sweep.best_move(self, budget: Int) -> Move {
+  proved require @is_sound() and budget >= 0
   claim result.stage.step * @direction.sign > 0
+  claim @can_move(result.stage.step.abs(), result.stage.group)
+  claim result.flow == result.stage.step.abs() * @flow_of(result.stage.group)
+  claim 0 < result.flow <= budget
 
   queue = @queue()
   var best = @gather(queue, 1, budget)
@@ -183,6 +212,8 @@ fn Sweep.best_move(self, budget: Int) -> Move {
   }
 
   for step in 2..=max_step {
+    invariant 1 <= best.step <= max_step and best.flow > 0 and @is_valid(best, budget)
+
     if best.is_full and best.flow > budget / 2 { break }
     group = @gather(queue, step, budget)
     if group.flow > best.flow { best = group }
@@ -208,8 +239,13 @@ type Group { step: Int, members: List<Bool>, flow: Int = 0, is_full: Bool = fals
 
 // Takes each gate in the queue that can move by this step within the budget.
 fn Sweep.gather(self, queue: [Size], step: Int, budget: Int) -> Group {
+  proved require @is_sound() and step >= 1 and budget >= 0
+  claim result.step == step and @is_valid(result, budget)
+
   var group = Group { step, members: List.filled(@gates.size, false) }
   for gate in queue {
+    invariant group.step == step and @is_valid(group, budget)
+
     if group.members[gate] { continue }
     (first, last) = (@furthest_dragged(group, gate, -1), @furthest_dragged(group, gate, 1))
     run = @gates[first..last + 1]
@@ -221,7 +257,15 @@ fn Sweep.gather(self, queue: [Size], step: Int, budget: Int) -> Group {
       continue
     }
 
-    for i in first..=last { group.members[i] = true }
+    spec before = group.members
+    for i in first..last + 1 {
+      invariant group.members.size == before.size
+      invariant every j in 0..before.size { group.members[j] == (before[j] or first <= j < i) }
+
+      group.members[i] = true
+    }
+
+    proof run_joins(self, step, before, first, gate, last, group.members)
     group.flow += flow
   }
 
@@ -231,8 +275,22 @@ fn Sweep.gather(self, queue: [Size], step: Int, budget: Int) -> Group {
 // A gate that joins a group drags along a neighbor that it would leave too far behind, and that one
 // may drag the next. Returns the last gate of that chain on one side, which is -1 or 1.
 fn Sweep.furthest_dragged(self, group: Group, gate: Int, side: Int) -> Int {
+  proved require (side == -1 or side == 1) and 0 <= gate < @gates.size
+  proved require group.members.size == @gates.size
+  claim 0 <= result < @gates.size and (result - gate) * side >= 0
+  claim every i in 0..@gates.size {
+    if gate < i <= result or result <= i < gate { @drags(group.step, group.members, i - side, i) }
+  }
+
+  claim not @drags(group.step, group.members, result, result + side)
+
   var last = gate
   while @gates.get(last + side) is some(neighbor) {
+    invariant 0 <= last < @gates.size and (last - gate) * side >= 0
+    invariant every i in 0..@gates.size {
+      if gate < i <= last or last <= i < gate { @drags(group.step, group.members, i - side, i) }
+    }
+
     gap = @gates[last].level + group.step - neighbor.level
     if group.members[last + side] or gap <= @limits.neighbor_gap { break }
     last += side
