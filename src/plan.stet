@@ -1,17 +1,30 @@
-// Divides a request into stages. They aren't trusted to be safe: the order is replayed and checked
-// later.
+// Divides a request into stages.
+part proofs/plan
+
 import ./balance
 import ./obstacle
+import ./old_orders { max_gates }
 import ./order_format { Stage }
 import ./request { Request }
-import ./sweep { Move }
+import ./rules
+import ./sweep { Direction, Move }
 
 // Fails with an Obstacle if there's no order.
 pub fn stages(request: Request) -> List<Stage> {
-  claim if succeeds { balance.is_balanced(request, result) }
+  claim if succeeds {
+    rules.is_safe(request, result) and balance.is_balanced(request, result)
+  }
+
+  claim every order: List<Stage> {
+    if rules.keeps_limits(request, order) { succeeds }
+  } by {
+    obstacle.is_clear_if_possible(request, order)
+  }
 
   if obstacle.find(request) is some(found) { fail found }
-  interleave(sweep.moves(request, :opening), sweep.moves(request, :closing))
+  merged = interleave(sweep.moves(request, :opening), sweep.moves(request, :closing))
+  proof any_merge_is_safe(request, merged)
+  merged
 }
 
 // Opening everything and then closing would send a surge down the river. So each stage comes from

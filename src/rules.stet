@@ -3,6 +3,20 @@
 import ./order_format { Stage }
 import ./request { Gate, Request }
 
+pub spec fn is_safe(request: Request, stages: [Stage]) -> Bool {
+  keeps_limits(request, stages) and goes_straight(request.gates, stages)
+}
+
+// Rule 5 in NOTES.md. Since each gate also ends at its target, it never passes it.
+pub spec fn goes_straight(gates: [Gate], stages: [Stage]) -> Bool {
+  every stage in stages {
+    every i, gate in gates {
+      (shift(stage, i) <= 0 or gate.target > gate.present)
+        and (shift(stage, i) >= 0 or gate.target < gate.present)
+    }
+  }
+}
+
 // Rules 1 to 4 in NOTES.md. Such an order may still send a gate the long way round.
 pub spec fn keeps_limits(request: Request, stages: [Stage]) -> Bool {
   (every stage in stages { is_allowed(request, stage) })

@@ -1,8 +1,4 @@
 // Groups all the moves in one direction into stages.
-//
-// The two directions can be planned apart. The difference between a gate that opens and a neighbor
-// that closes only ever moves from its present value toward its target value, and both of those are
-// within the limit.
 part proofs/sweep
 
 import ./balance
