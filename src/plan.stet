@@ -11,6 +11,8 @@ import ./sweep { Direction, Move }
 
 // Fails with an Obstacle if there's no order.
 pub fn stages(request: Request) -> List<Stage> {
+  claim never panics
+  claim terminates
   claim if succeeds {
     rules.is_safe(request, result) and balance.is_balanced(request, result)
   }
@@ -31,6 +33,7 @@ pub fn stages(request: Request) -> List<Stage> {
 // the direction that has done the smaller share of its flow. The total flow then stays within one
 // stage's change of the range from its present value to its target.
 fn interleave(openings: [Move], closings: [Move]) -> List<Stage> {
+  proved require openings.size <= rules.max_stages and closings.size <= rules.max_stages
   proved require every opening in openings { opening.stage.step > 0 }
   proved require every closing in closings { closing.stage.step < 0 }
   claim result.filter(stage => stage.step > 0) == openings.map(move => move.stage)
@@ -40,11 +43,17 @@ fn interleave(openings: [Move], closings: [Move]) -> List<Stage> {
   to_close = i128(closings.sum(move => move.flow))
   var merged = List<Stage>(), opened = 0, closed = 0, next_closing = 0
   for at, opening in openings {
+    invariant opened == openings[..at].sum(move => move.flow)
+    invariant next_closing <= closings.size
+      and closed == closings[..next_closing].sum(move => move.flow)
     invariant merged.filter(stage => stage.step > 0) == openings[..at].map(move => move.stage)
     invariant merged.filter(stage => stage.step < 0)
       == closings[..next_closing].map(move => move.stage)
 
     while closed * to_open < opened * to_close {
+      decreases closings.size - next_closing
+      invariant next_closing <= closings.size
+        and closed == closings[..next_closing].sum(move => move.flow)
       invariant merged.filter(stage => stage.step > 0) == openings[..at].map(move => move.stage)
       invariant merged.filter(stage => stage.step < 0)
         == closings[..next_closing].map(move => move.stage)

@@ -4,7 +4,8 @@ import ./old_orders { Notch, max_gates }
 
 // Flows are in cubic meters a second. The most for one notch is about ten times the Yangtze's
 // greatest flood, and keeps every total within an Int.
-pub type NotchFlow = Int where 1 <= it <= 1_000_000
+pub const max_notch_flow = 1_000_000
+pub type NotchFlow = Int where 1 <= it <= max_notch_flow
 pub type Limit = Int where it >= 0
 
 pub data Gate {

@@ -1,5 +1,6 @@
 // The rules that an order's records have to keep, with the meaning that legacy/orders.h gives a
 // record. They share no code with the planner, and don't rest on the C replay.
+import ./old_orders { max_gates, max_notch }
 import ./order_format { Stage }
 import ./request { Gate, Request }
 
@@ -54,4 +55,46 @@ pub spec fn travel(stages: [Stage], gate: Int) -> Int { stages.sum(stage => shif
 
 pub spec fn shift(stage: Stage, gate: Int) -> Int {
   if stage.group.get(gate) == true { stage.step } else { 0 }
+}
+
+// Every gate goes from one stop to the other, alone and a notch at a time.
+pub const max_stages = max_gates * max_notch
+
+pub proof fn has_few_stages(gate_count: Int, stages: [Stage]) {
+  require 0 <= gate_count <= max_gates
+  require every stage in stages { stage.group.size == gate_count and stage.group.has(true) }
+  require every i in 0..gate_count {
+    is_one_way(stages, i) and travel(stages, i).abs() <= max_notch
+  }
+
+  claim stages.size <= max_stages
+
+  each_stage_moves_a_notch(gate_count, stages)
+}
+
+spec fn is_one_way(stages: [Stage], gate: Int) -> Bool {
+  (every stage in stages { shift(stage, gate) >= 0 })
+    or every stage in stages { shift(stage, gate) <= 0 }
+}
+
+spec fn notches_moved(gate_count: Int, stages: [Stage]) -> Int {
+  range_list(0, gate_count).sum(i => travel(stages, i).abs())
+}
+
+proof fn each_stage_moves_a_notch(gate_count: Int, stages: [Stage]) {
+  require every stage in stages { stage.group.size == gate_count and stage.group.has(true) }
+  require every i in 0..gate_count { is_one_way(stages, i) }
+  claim stages.size <= notches_moved(gate_count, stages)
+
+  if stages.last() is some(last) {
+    earlier = stages[..stages.size - 1]
+    each_stage_moves_a_notch(gate_count, earlier)
+    prove every i in 0..gate_count {
+      travel(stages, i).abs() == travel(earlier, i).abs() + shift(last, i).abs()
+    }
+
+    prove range_list(0, gate_count).sum(i => shift(last, i).abs()) >= 1 by {
+      if last.group.find(true) is some(moved) { prove shift(last, moved).abs() >= 1 }
+    }
+  }
 }

@@ -5,7 +5,7 @@ import ./balance
 import ./obstacle
 import ./old_orders { Notch, max_gates, max_notch }
 import ./order_format { Stage, max_step }
-import ./request { Gate, Limits, NotchFlow, Request }
+import ./request { Gate, Limits, NotchFlow, Request, max_notch_flow }
 import ./rules
 
 pub table Direction | sign: Int {
@@ -14,7 +14,9 @@ pub table Direction | sign: Int {
 }
 
 // A stage, and the size of the change in flow that it makes.
-pub data Move { stage: Stage, flow: Int }
+pub data Move { stage: Stage, flow: StageFlow }
+
+pub type StageFlow = Int where 1 <= it <= max_step * max_gates * max_notch_flow
 
 pub spec fn stages_of(moves: [Move]) -> [Stage] { moves.map(move => move.stage) }
 
@@ -46,6 +48,7 @@ pub fn moves(request: Request, direction: Direction) -> List<Move> {
   claim all_go(direction, result)
   claim balance.keeps_bank_rule(request, direction.sign, stages_of(result))
   claim is_sweep(request, direction, stages_of(result))
+  claim result.size <= rules.max_stages by { is_short(request, direction, stages_of(result)) }
 
   if bank_moves(request, direction) is some(found) {
     proof bank_is_sweep(request, direction, stages_of(found))
@@ -129,17 +132,22 @@ fn gentlest_moves(request: Request, direction: Direction) -> List<Move> {
 // use whatever has been released and not yet used, up to the limit.
 fn paced_moves(request: Request, direction: Direction, shares: Int) -> List<Move> {
   proved require Sweep.new(request, direction).is_sound() and obstacle.is_clear(request)
+  proved require shares >= 1
   claim is_sweep(request, direction, stages_of(result))
+  claim result.size <= rules.max_stages by { is_short(request, direction, stages_of(result)) }
 
   var sweep = Sweep.new(request, direction)
   total = sweep.gates.sum(gate => gate.left * gate.flow_per_notch)
   var planned = List<Move>(), used = 0
   proof starts_following(request, direction)
   while used < total {
+    decreases total - used
+    invariant used >= 0
     invariant sweep.is_sound() and sweep.direction == direction
     invariant sweep.follows(request, stages_of(planned))
     invariant total - used == sweep.flow_left()
 
+    proof is_short(request, direction, stages_of(planned))
     released = total * (planned.size + 1) / shares
     budget = min(max(released - used, sweep.least_budget()), request.limits.flow_change)
     move = sweep.best_move(budget)
@@ -157,6 +165,8 @@ fn paced_moves(request: Request, direction: Direction, shares: Int) -> List<Move
 // A budget with which some gate is sure to be able to move. Only a neighbor gap of 0 could keep
 // every gate from moving alone, and then they're a bank.
 fn Sweep.least_budget(self) -> Int {
+  claim @affords_any_gate(result)
+
   var largest = 0
   for gate in @gates {
     if gate.left > 0 { largest = max(largest, gate.flow_per_notch) }
@@ -195,7 +205,7 @@ fn Sweep.apply(edit self, stage: Stage) {
 // little are better balanced than a few moving a lot, so it stops once a group has used most of the
 // budget and had to leave gates out.
 fn Sweep.best_move(self, budget: Int) -> Move {
-  proved require @is_sound() and budget >= 0
+  proved require @is_sound() and @flow_left() > 0 and @affords_any_gate(budget)
   claim result.stage.step * @direction.sign > 0
   claim @can_move(result.stage.step.abs(), result.stage.group)
   claim result.flow == result.stage.step.abs() * @flow_of(result.stage.group)
@@ -203,10 +213,8 @@ fn Sweep.best_move(self, budget: Int) -> Move {
 
   queue = @queue()
   var best = @gather(queue, 1, budget)
-  if best.flow == 0 {
-    panic("some gate can move a notch, since the request has no obstacle")
-  }
-
+  proof some_gate_is_free(self, budget)
+  prove best.flow > 0
   for step in 2..=max_step {
     invariant 1 <= best.step <= max_step and best.flow > 0 and @is_valid(best, budget)
 
@@ -221,6 +229,9 @@ fn Sweep.best_move(self, budget: Int) -> Move {
 // The gates that still have to move, with those that have furthest to go first. Ties go from the
 // middle of the dam outward, so that the flow doesn't lean toward one bank.
 fn Sweep.queue(self) -> List<Size> {
+  claim every i in result { i < @gates.size }
+  claim every i, gate in @gates { gate.left == 0 or result.has(i) }
+
   var queue = List<Size>()
   for i, gate in @gates {
     if gate.left > 0 { queue.push(i) }
@@ -235,11 +246,20 @@ type Group { step: Int, members: List<Bool>, flow: Int = 0, is_full: Bool = fals
 
 // Takes each gate in the queue that can move by this step within the budget.
 fn Sweep.gather(self, queue: [Size], step: Int, budget: Int) -> Group {
-  proved require @is_sound() and step >= 1 and budget >= 0
+  proved require @is_sound() and 1 <= step <= max_step and budget >= 0
+  proved require every gate in queue { gate < @gates.size }
   claim result.step == step and @is_valid(result, budget)
+  claim every gate in queue {
+    if @is_free(gate, step, budget) { result.flow > 0 }
+  }
 
   var group = Group { step, members: List.filled(@gates.size, false) }
-  for gate in queue {
+  for at, gate in queue {
+    invariant every tried in queue[..at] {
+      if @is_free(tried, step, budget) { group.flow > 0 }
+    }
+
+    invariant group.flow > 0 or not group.members.has(true)
     invariant group.step == step and @is_valid(group, budget)
 
     if group.members[gate] { continue }
@@ -272,7 +292,7 @@ fn Sweep.gather(self, queue: [Size], step: Int, budget: Int) -> Group {
 // may drag the next. Returns the last gate of that chain on one side, which is -1 or 1.
 fn Sweep.furthest_dragged(self, group: Group, gate: Int, side: Int) -> Int {
   proved require (side == -1 or side == 1) and 0 <= gate < @gates.size
-  proved require group.members.size == @gates.size
+  proved require group.members.size == @gates.size and 1 <= group.step <= max_step and @is_sound()
   claim 0 <= result < @gates.size and (result - gate) * side >= 0
   claim every i in 0..@gates.size {
     if gate < i <= result or result <= i < gate { @drags(group.step, group.members, i - side, i) }
@@ -282,6 +302,7 @@ fn Sweep.furthest_dragged(self, group: Group, gate: Int, side: Int) -> Int {
 
   var last = gate
   while @gates.get(last + side) is some(neighbor) {
+    decreases if side == 1 { @gates.size - last } else { last }
     invariant 0 <= last < @gates.size and (last - gate) * side >= 0
     invariant every i in 0..@gates.size {
       if gate < i <= last or last <= i < gate { @drags(group.step, group.members, i - side, i) }

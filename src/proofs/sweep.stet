@@ -1,12 +1,14 @@
-// Why the stages of a sweep keep the limits.
+// Why the stages of a sweep keep the limits, and why it never gets stuck.
 part of sweep
 
 // The gates are within the neighbor limit now, and will be at the end. Any gate that has to move
 // could do so alone, as far as the flow limit and a neighbor gap of 0 are concerned.
 spec fn Sweep.is_sound(self) -> Bool {
-  (every gate in @gates {
-    gate.left == 0 or (gate.flow_per_notch <= @limits.flow_change and @limits.neighbor_gap > 0)
-  })
+  @gates.size <= max_gates
+    and (every gate in @gates { -max_notch <= gate.level <= max_notch - gate.left })
+    and (every gate in @gates {
+      gate.left == 0 or (gate.flow_per_notch <= @limits.flow_change and @limits.neighbor_gap > 0)
+    })
     and every i in 1..@gates.size {
       (a, b) = (@gates[i - 1], @gates[i])
       @are_near(a.level, b.level) and @are_near(a.level + a.left, b.level + b.left)
@@ -42,6 +44,19 @@ spec fn group_flow(gates: [Climber], members: [Bool]) -> Int {
 }
 
 spec fn Sweep.flow_left(self) -> Int { @gates.sum(gate => gate.left * gate.flow_per_notch) }
+
+spec fn Sweep.affords_any_gate(self, budget: Int) -> Bool {
+  budget >= 0 and every gate in @gates { gate.left == 0 or gate.flow_per_notch <= budget }
+}
+
+// The gate can rise by this step alone.
+spec fn Sweep.is_free(self, gate: Int, step: Int, budget: Int) -> Bool {
+  0 <= gate < @gates.size
+    and @gates[gate].left >= step
+    and step * @gates[gate].flow_per_notch <= budget
+    and (gate == 0 or @are_near(@gates[gate].level + step, @gates[gate - 1].level))
+    and (gate == @gates.size - 1 or @are_near(@gates[gate].level + step, @gates[gate + 1].level))
+}
 
 // If `gate` rose by this step, it would leave `neighbor` too far behind.
 spec fn Sweep.drags(self, step: Int, members: [Bool], gate: Int, neighbor: Int) -> Bool {
@@ -227,4 +242,26 @@ proof fn ends_as_sweep(request: Request, stages: [Stage], sweep: Sweep) {
   claim is_sweep(request, sweep.direction, stages)
 
   prove every gate in sweep.gates { gate.left == 0 }
+}
+
+// Of the gates that still have to move, the lowest can rise a notch. A neighbor is either no lower,
+// or already at its target, which is within the limit of this gate's.
+proof fn some_gate_is_free(sweep: Sweep, budget: Int) {
+  require sweep.is_sound() and sweep.flow_left() > 0 and sweep.affords_any_gate(budget)
+  claim any gate in 0..sweep.gates.size { sweep.is_free(gate, 1, budget) }
+
+  prove any gate in sweep.gates { gate.left > 0 }
+
+  if sweep.gates.find_min_by(gate => if gate.left > 0 { gate.level } else { max_notch + 1 })
+      is some(lowest) {
+    prove sweep.is_free(lowest, 1, budget)
+  }
+}
+
+proof fn is_short(request: Request, direction: Direction, stages: [Stage]) {
+  require is_under_way(request, direction, stages)
+  require every i in 0..request.gates.size { rules.travel(stages, i).abs() <= max_notch }
+  claim stages.size <= rules.max_stages
+
+  rules.has_few_stages(request.gates.size, stages)
 }
