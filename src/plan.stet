@@ -17,6 +17,7 @@ pub fn stages(request: Request) -> List<Stage> {
     rules.is_safe(request, result) and balance.is_balanced(request, result)
   }
 
+  claim if succeeds { result.size <= rules.max_stages }
   claim every order: List<Stage> {
     if rules.keeps_limits(request, order) { succeeds }
   } by {
@@ -26,6 +27,7 @@ pub fn stages(request: Request) -> List<Stage> {
   if obstacle.find(request) is some(found) { fail found }
   merged = interleave(sweep.moves(request, :opening), sweep.moves(request, :closing))
   proof any_merge_is_safe(request, merged)
+  proof rules.has_few_stages(request.gates.size, merged)
   merged
 }
 
