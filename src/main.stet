@@ -5,17 +5,20 @@ import cli
 import io
 import json
 import system
+import ./balance
 import ./obstacle { Obstacle }
 import ./old_orders { BadOrder, OldOrders }
-import ./order_format
+import ./order_format { Stage }
 import ./plan
 import ./request { Request }
+import ./rules
 import ./safety { Breach }
 
-// **Nothing unchecked is written.** The only bytes that are saved or printed as an order are ones
-// that the old replay has played, and whose history is safe for the request in the REQUEST file.
-claim before io.save(_, bytes) { is_checked(bytes) }
-claim before io.write_stdout(bytes) { is_checked(bytes) }
+// **Nothing wrong or unchecked is written.** The only bytes that are saved or printed as an order
+// keep every rule for the request in the REQUEST file, both as the format reads them and as the old
+// replay has played them.
+claim before io.save(_, bytes) { may_be_written(bytes) }
+claim before io.write_stdout(bytes) { may_be_written(bytes) }
 claim never uses files except [files.read, io.save]
 claim never uses Stdout except [io.write_stdout, cli.read, cli.report]
 
@@ -27,12 +30,23 @@ claim before io.write_stdout(_) {
   any cli.read<Options> returned options { options.out is none }
 }
 
-spec fn is_checked(bytes: [u8]) -> Bool {
+spec fn may_be_written(bytes: [u8]) -> Bool {
   any request.parse(source) returned asked {
-    is_request_file(source)
-      and any OldOrders.replay(order) returned history {
-        order.bytes == bytes and safety.is_safe(asked, history)
-      }
+    is_request_file(source) and is_right(asked, bytes) and is_checked(asked, bytes)
+  }
+}
+
+spec fn is_right(asked: Request, bytes: [u8]) -> Bool {
+  any stages: List<Stage> {
+    order_format.says(bytes, asked.gates.map(gate => gate.present), stages)
+      and rules.is_safe(asked, stages)
+      and balance.is_balanced(asked, stages)
+  }
+}
+
+spec fn is_checked(asked: Request, bytes: [u8]) -> Bool {
+  any OldOrders.replay(order) returned history {
+    order.bytes == bytes and safety.is_safe(asked, history)
   }
 }
 
