@@ -5,6 +5,7 @@ import cli
 import io
 import json
 import system
+import ./agreement
 import ./balance
 import ./obstacle { Obstacle }
 import ./old_orders { BadOrder, OldOrders }
@@ -90,8 +91,11 @@ fn read_request(options: Options) -> Request {
 }
 
 fn checked_order(asked: Request) -> Text {
-  order = order_format.text(asked.present(), plan.stages(asked))
-  safety.check(asked, OldOrders.replay(order))
+  stages = plan.stages(asked)
+  order = order_format.text(asked.present(), stages)
+  history = OldOrders.replay(order)
+  proof agreement.check_accepts(asked, stages, history)
+  safety.check(asked, history)
   order
 }
 
@@ -123,6 +127,34 @@ fn failed_check(reason: Str) -> Failure {
   Failure { trouble: :failed_check, message: "the planned order failed its check: {reason}" }
 }
 
+spec fn has_no_order() -> Bool {
+  any request.parse(source) returned asked {
+    is_request_file(source) and every stages: List<Stage> { not rules.keeps_limits(asked, stages) }
+  }
+}
+
+spec fn is_input_bad() -> Bool {
+  cli.read<Options> failed _
+    or io.is_same_file failed _
+    or io.is_same_file returned true
+    or io.read failed _
+    or any request.parse(source) failed _ { is_request_file(source) }
+}
+
+// The old replay refused a right order, or reported other openings than the order says.
+spec fn is_replay_at_fault() -> Bool {
+  any request.parse(_) returned asked {
+    any order_format.text(present, stages) returned text {
+      rules.is_safe(asked, stages)
+        and order_format.says(text, present, stages)
+        and (OldOrders.replay(text) failed _
+          or any OldOrders.replay(order) returned history {
+            order == text and not agreement.is_history(history, present, stages)
+          })
+    }
+  }
+}
+
 fn main() -> u8 {
   // **The exit code tells what was written:** one order for 0, one attempt that failed for 3, and
   // no attempt for 1, 2 or 4. Only a call for help ends the program without returning from here.
@@ -132,6 +164,11 @@ fn main() -> u8 {
   claim (result == 3) == (io.save failed _ or io.write_stdout failed _)
   claim if result is 1 | 2 | 4 { io.save never called and io.write_stdout never called }
   claim never uses Exit except [cli.read]
+
+  // **If there's an order, I get one,** unless the input, the output or the old replay is at fault.
+  claim if result == 1 { has_no_order() }
+  claim if result == 2 { is_input_bad() }
+  claim if result == 4 { is_replay_at_fault() }
 
   options = cli.read<Options>("spillway") catch e { return cli.report(e) }
   run(options) catch e {

@@ -30,6 +30,11 @@ Request is Json
 // Reading is strict, or a misspelled "out_of_service" would leave its gate free to move.
 pub fn parse(source: [u8]) -> Request {
   claim if succeeds { json.means_strictly(json.unmarked(source), result) }
+  claim every asked: Request {
+    if is_utf8(json.unmarked(source)) and json.means_strictly(json.unmarked(source), asked) {
+      succeeds
+    }
+  }
 
   json.decode_strict<Request>(source)
 }

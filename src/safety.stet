@@ -18,7 +18,7 @@ spec fn has_right_ends(gates: [Gate], first: [Notch], last: [Notch]) -> Bool {
   }
 }
 
-spec fn is_allowed(request: Request, openings: [Notch]) -> Bool {
+pub spec fn is_allowed(request: Request, openings: [Notch]) -> Bool {
   openings.size == request.gates.size
     and (every i in 0..openings.size { may_stand_at(request.gates[i], openings[i]) })
     and every i in 1..openings.size {
@@ -34,7 +34,7 @@ spec fn may_stand_at(gate: Gate, notch: Int) -> Bool {
   }
 }
 
-spec fn may_follow(request: Request, before: [Notch], after: [Notch]) -> Bool {
+pub spec fn may_follow(request: Request, before: [Notch], after: [Notch]) -> Bool {
   is_gradual(request, before, after) and is_progress(request.gates, before, after)
 }
 
@@ -52,7 +52,7 @@ spec fn is_gradual(request: Request, before: [Notch], after: [Notch]) -> Bool {
   change.abs() <= request.limits.flow_change
 }
 
-spec fn total_flow(gates: [Gate], openings: [Notch]) -> Int {
+pub spec fn total_flow(gates: [Gate], openings: [Notch]) -> Int {
   range_list(0, gates.size).sum(i => gates[i].flow_per_notch * (openings.get(i) else 0))
 }
 
@@ -70,6 +70,7 @@ pub table Breach | message: Str {
 
 // Fails with a Breach unless the history is safe.
 pub fn check(request: Request, history: [List<Notch>]) {
+  claim never panics
   claim succeeds == is_safe(request, history)
 
   if history.is_empty() { fail Breach.wrong_start }
