@@ -1,6 +1,8 @@
 // spillway REQUEST [--out ORDER]
 //
 // Plans a staged gate order, has the old replay check it, and only then writes it.
+part main_terms
+
 import cli
 import io
 import json
@@ -29,40 +31,6 @@ claim before io.save(path, _, is_durable) { is_durable and is_out_file(path) }
 
 claim before io.write_stdout(_) {
   any cli.read<Options> returned options { options.out is none }
-}
-
-spec fn may_be_written(bytes: [u8]) -> Bool {
-  any request.parse(source) returned asked {
-    is_request_file(source) and is_right(asked, bytes) and is_checked(asked, bytes)
-  }
-}
-
-spec fn is_right(asked: Request, bytes: [u8]) -> Bool {
-  any stages: List<Stage> {
-    order_format.says(bytes, asked.gates.map(gate => gate.present), stages)
-      and rules.is_safe(asked, stages)
-      and balance.is_balanced(asked, stages)
-  }
-}
-
-spec fn is_checked(asked: Request, bytes: [u8]) -> Bool {
-  any OldOrders.replay(order) returned history {
-    order.bytes == bytes and safety.is_safe(asked, history)
-  }
-}
-
-spec fn is_request_file(source: [u8]) -> Bool {
-  any cli.read<Options> returned options {
-    any io.read(path) returned contents { path == options.request.path() and contents == source }
-  }
-}
-
-spec fn is_out_file(path: Path) -> Bool {
-  any cli.read<Options> returned options {
-    options.out is some(out)
-      and path == out.path()
-      and io.is_same_file(options.request.path(), path) returned false
-  }
 }
 
 // Writes a staged order that takes a dam's gates from their present openings to their targets.
@@ -125,34 +93,6 @@ fn run(options: Options) {
 
 fn failed_check(reason: Str) -> Failure {
   Failure { trouble: :failed_check, message: "the planned order failed its check: {reason}" }
-}
-
-spec fn has_no_order() -> Bool {
-  any request.parse(source) returned asked {
-    is_request_file(source) and every stages: List<Stage> { not rules.keeps_limits(asked, stages) }
-  }
-}
-
-spec fn is_input_bad() -> Bool {
-  cli.read<Options> failed _
-    or io.is_same_file failed _
-    or io.is_same_file returned true
-    or io.read failed _
-    or any request.parse(source) failed _ { is_request_file(source) }
-}
-
-// The old replay refused a right order, or reported other openings than the order says.
-spec fn is_replay_at_fault() -> Bool {
-  any request.parse(_) returned asked {
-    any order_format.text(present, stages) returned text {
-      rules.is_safe(asked, stages)
-        and order_format.says(text, present, stages)
-        and (OldOrders.replay(text) failed _
-          or any OldOrders.replay(order) returned history {
-            order == text and not agreement.is_history(history, present, stages)
-          })
-    }
-  }
 }
 
 fn main() -> u8 {
