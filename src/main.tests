@@ -105,7 +105,7 @@ test "two runs that save to one file leave one whole order" with scenarios {
 }
 
 // A replay that disagrees with the planner, as it would if either had a bug.
-type FaultyReplay = refuses | stops_short
+type FaultyReplay = refuses | stops_short | turns_back
 
 FaultyReplay is OldOrders {
   forward write
@@ -114,6 +114,15 @@ FaultyReplay is OldOrders {
     match self {
       :refuses => fail BadOrder { line: 3, reason: "no gate moves" }
       :stops_short => [[0, 0, 0, 2, 4]]
+      :turns_back => [
+        [0, 0, 0, 2, 4],
+        [0, 0, 0, 2, 0],
+        [0, 0, 0, 2, 1],
+        [0, 0, 0, 2, 0],
+        [2, 2, 2, 2, 0],
+        [4, 4, 4, 2, 0],
+        [6, 6, 5, 2, 0],
+      ]
     }
   }
 }
@@ -122,6 +131,7 @@ test "an order that fails its check isn't written" with scenarios {
   (replay, reason) = each(
     (FaultyReplay.refuses, "the old replay stopped at line 3: no gate moves"),
     (FaultyReplay.stops_short, "it doesn't end at the target openings"),
+    (FaultyReplay.turns_back, "it moves a gate away from its target"),
   )
 
   with OldOrders = replay {

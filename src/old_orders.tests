@@ -54,3 +54,15 @@ test refusal {
   "00002 -1 ..X.\n", ""          => "4: expected the number of stages"
   "END 00002\n", "END 00002\n\n" => "6: expected nothing after END"
 }
+
+test "no byte of an order is ignored" {
+  history = OldOrders.replay(grouped)
+  for at in 0..grouped.size {
+    for byte in u8(0)..=127 {
+      if byte == grouped[at] { continue }
+      changed = "{grouped[..at]}{Char(byte)}{grouped[at + 1..]}"
+      other = OldOrders.replay(changed) catch BadOrder(_) { continue }
+      expect other != history
+    }
+  }
+}
