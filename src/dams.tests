@@ -38,6 +38,33 @@ pub fn each_small_request<E>(visit: fn(Request) fails E) {
   }
 }
 
+// One to four gates with the notches 0 to 3, under limits that are often just met or just missed.
+pub fn tight_request(seed: u64) -> Request {
+  var rng = random.new(seed), gates = List<Gate>()
+  var present = rng.below(4), target = rng.below(4)
+  drift = rng.below(3)
+  for _ in 0..=rng.below(4) {
+    gates.push(Gate {
+      present,
+      target,
+      flow_per_notch: 1 + rng.below(3),
+      out_of_service: rng.below(if present == target { 2 } else { 12 }) == 0,
+    })
+
+    present = (present + rng.below(2 * drift + 1) - drift).clamp(0, 3)
+    target = (target + rng.below(2 * drift + 1) - drift).clamp(0, 3)
+  }
+
+  flows = gates.map(gate => Int(gate.flow_per_notch))
+  edge = [flows.sum(), flows[rng.below(flows.size)], 3][rng.below(3)]
+  limits = Limits {
+    neighbor_gap: [drift, drift, rng.below(4)][rng.below(3)],
+    flow_change: edge + rng.below(3) - 1,
+  }
+
+  Request { limits, gates }
+}
+
 // A request that has no obstacle, with up to 24 gates of mixed sizes and some out of service.
 pub fn possible_request(seed: u64) -> Request {
   var rng = random.new(seed)

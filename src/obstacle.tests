@@ -1,4 +1,4 @@
-import ./dams { dam, each_small_request, small_openings }
+import ./dams { dam, each_small_request, small_openings, tight_request }
 import ./old_orders { Notch }
 
 test find {
@@ -21,7 +21,11 @@ test "a gate that's out of service can't be given a new target" {
 // that moves a gate away from its target.
 
 fn keeps_gap(request: Request, openings: [Notch]) -> Bool {
-  [0, 1].all(i => (openings[i] - openings[i + 1]).abs() <= request.limits.neighbor_gap)
+  for i in 1..openings.size {
+    if (openings[i - 1] - openings[i]).abs() > request.limits.neighbor_gap { return false }
+  }
+
+  true
 }
 
 fn is_one_stage(request: Request, from: [Notch], to: [Notch]) -> Bool {
@@ -60,4 +64,17 @@ test "there's an obstacle just when a search of every order finds none" {
     is_possible = keeps_gap(request, request.present()) and can_reach_target(request, all_openings)
     expect (find(request) is none) == is_possible
   })
+}
+
+// Every way to set some gates that each have the notches 0 to 3.
+fn openings_of(gate_count: Size) -> List<List<Notch>> {
+  List.filled_by(4.pow(gate_count), code => List.filled_by(gate_count, i => code / 4.pow(i) % 4))
+}
+
+test "the search agrees on dams of one to four unlike gates, with any out of service" (seed: u64) {
+  set_time_limit(120s)
+  request = tight_request(seed)
+  is_possible = keeps_gap(request, request.present())
+    and can_reach_target(request, openings_of(request.gates.size))
+  expect (find(request) is none) == is_possible
 }

@@ -85,6 +85,23 @@ test "the river neither surges nor runs dry on the way" (seed: u64) {
   expect river.all(flow => min(first, last) - margin <= flow <= max(first, last) + margin)
 }
 
+test "each stage comes from the direction that has done the smaller share" (seed: u64) {
+  river = flows(possible_request(seed))
+  changes = List.filled_by(river.size - 1, stage => river[stage + 1] - river[stage])
+  to_open = changes.sum(change => max(change, 0))
+  to_close = changes.sum(change => max(-change, 0))
+  var opened = 0, closed = 0
+  for change in changes {
+    if change > 0 {
+      expect opened * to_close <= closed * to_open
+      opened += change
+    } else {
+      expect closed * to_open <= opened * to_close
+      closed -= change
+    }
+  }
+}
+
 test "the last stage isn't left with a trickle" {
   expect records(dam([0, 0], [10, 10], 9, 5000)) == ["+5 XX", "+5 XX"]
   expect records(dam([10], [0], 9, 400)) == ["-3 X", "-3 X", "-4 X"]
