@@ -21,7 +21,6 @@ pub proof fn check_accepts(request: Request, stages: [Stage], history: [List<Not
   if not is_history(history, request.present(), stages) { return }
   gates = request.gates
   prove every done, openings in history { safety.is_allowed(request, openings) } by {
-    prove rules.ends_within_gap(request, stages[..done])
     prove every i, gate in gates { is_on_the_way(gate, openings[i]) } by {
       stays_on_the_way(request, stages, done, i)
     }
@@ -32,15 +31,10 @@ pub proof fn check_accepts(request: Request, stages: [Stage], history: [List<Not
   } by {
     (stage, before, after) = (stages[done - 1], history[done - 1], history[done])
     prove every i in 0..gates.size { after[i] == before[i] + rules.shift(stage, i) }
-    prove before != after by {
-      if stage.group.find(true) is some(moved) { prove before[moved] != after[moved] }
-    }
+    prove before != after
 
-    prove safety.is_allowed(request, before) and safety.is_allowed(request, after)
     flow_changes_by_group(gates, stage, before, after)
   }
-
-  prove stages[..stages.size] == stages
 }
 
 spec fn is_on_the_way(gate: Gate, notch: Int) -> Bool {
@@ -53,21 +47,6 @@ proof fn stays_on_the_way(request: Request, stages: [Stage], done: Int, i: Int) 
   require rules.is_safe(request, stages)
   require 0 <= done <= stages.size and 0 <= i < request.gates.size
   claim is_on_the_way(request.gates[i], request.gates[i].present + rules.travel(stages[..done], i))
-
-  prove rules.travel(stages, i) == rules.travel(stages[..done], i) + rules.travel(stages[done..], i)
-
-  gate = request.gates[i]
-  if gate.out_of_service {
-    prove every stage in stages { rules.shift(stage, i) == 0 }
-  }
-
-  if gate.target >= gate.present {
-    prove every stage in stages { rules.shift(stage, i) >= 0 }
-  }
-
-  if gate.target <= gate.present {
-    prove every stage in stages { rules.shift(stage, i) <= 0 }
-  }
 }
 
 proof fn flow_changes_by_group(gates: [Gate], stage: Stage, before: [Notch], after: [Notch]) {

@@ -100,9 +100,7 @@ pub proof fn is_clear_if_possible(request: Request, stages: [Stage]) {
     // The gates are level before the first stage and after it, so it moves them all.
     group = stages[0].group
     prove rules.ends_within_gap(request, stages[..1])
-    prove every i in 0..gates.size { rules.travel(stages[..1], i) == rules.shift(stages[0], i) }
     prove every i in 1..gates.size { group[i] == group[i - 1] }
-    prove every i in 0..gates.size { group[i] == group[0] }
     prove flow_of_moving(gates) <= rules.group_flow(gates, group)
   }
 }

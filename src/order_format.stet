@@ -1,6 +1,4 @@
 // Writes stages in the order format, which legacy/orders.h describes.
-part proofs/order_format
-
 import ./old_orders { Notch, max_gates }
 
 pub const max_step = 9
@@ -73,9 +71,7 @@ pub fn text(present: [Notch], stages: [Stage]) -> Text {
   for index, stage in stages {
     invariant are_records(records, present.size, stages[..index])
 
-    line = record(index + 1, stage)
-    proof one_more_record(records, present.size, stages[..index], line, stage)
-    records.add(line)
+    records.add(record(index + 1, stage))
   }
 
   header(present) + records + end_line(stages.size)
@@ -118,10 +114,19 @@ fn end_line(stage_count: Int) -> Text {
 
 fn padded(number: Int, width: Int) -> Text {
   proved require 1 <= width <= 5 and 0 <= number < 10.power(width)
-  claim result.size == width and is_number(result, number) by {
-    int_reads_back(number, width)
-    cases width
-  }
+  claim result.size == width and is_number(result, number)
 
   number.zero_pad(width)
+}
+
+// **An order has one reading.** So a claim about the stages that it says is about its text.
+pub proof fn has_one_reading(
+  order: [u8],
+  present: [Notch],
+  stages: [Stage],
+  other_present: [Notch],
+  other_stages: [Stage],
+) {
+  require says(order, present, stages) and says(order, other_present, other_stages)
+  claim present == other_present and stages == other_stages
 }

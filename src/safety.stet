@@ -76,12 +76,20 @@ pub fn check(request: Request, history: [List<Notch>]) {
   if history.is_empty() { fail Breach.wrong_start }
   for openings in history { check_openings(request, openings) }
 
+  // This step spares the prover a long search.
+  prove every openings in history { is_allowed(request, openings) }
+
   for i, gate in request.gates {
     if history[0][i] != gate.present { fail Breach.wrong_start }
     if history[history.size - 1][i] != gate.target { fail Breach.wrong_end }
   }
 
-  for stage in 1..history.size { check_stage(request, history[stage - 1], history[stage]) }
+  for stage in 1..history.size {
+    // So does this.
+    invariant every done in 1..stage { may_follow(request, history[done - 1], history[done]) }
+
+    check_stage(request, history[stage - 1], history[stage])
+  }
 }
 
 fn check_stage(request: Request, before: [Notch], after: [Notch]) {

@@ -214,7 +214,6 @@ fn Sweep.best_move(self, budget: Int) -> Move {
   queue = @queue()
   var best = @gather(queue, 1, budget)
   proof some_gate_is_free(self, budget)
-  prove best.flow > 0
   for step in 2..=max_step {
     invariant 1 <= best.step <= max_step and best.flow > 0 and @is_valid(best, budget)
 
@@ -303,10 +302,6 @@ fn Sweep.furthest_dragged(self, group: Group, gate: Int, side: Int) -> Int {
   var last = gate
   while @gates.get(last + side) is some(neighbor) {
     decreases if side == 1 { @gates.size - last } else { last }
-    invariant 0 <= last < @gates.size and (last - gate) * side >= 0
-    invariant every i in 0..@gates.size {
-      if gate < i <= last or last <= i < gate { @drags(group.step, group.members, i - side, i) }
-    }
 
     gap = @gates[last].level + group.step - neighbor.level
     if group.members[last + side] or gap <= @limits.neighbor_gap { break }

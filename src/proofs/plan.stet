@@ -70,7 +70,5 @@ proof fn shift_is_within_travel(stages: [Stage], stage: Stage) {
     rules.travel(closings_in(stages), i)
       <= rules.shift(stage, i)
       <= rules.travel(openings_in(stages), i)
-  } by {
-    travel_splits(stages, i)
   }
 }

@@ -113,12 +113,10 @@ proof fn bank_is_sweep(request: Request, direction: Direction, stages: [Stage]) 
   prove every stage in stages { stage.group == group and stage.step * direction.sign > 0 }
   prove rules.group_flow(gates, group) == balance.bank_flow(gates, direction.sign)
   prove group.has(true)
-  prove every stage in stages { rules.is_allowed(request, stage) }
   prove every done in 0..=stages.size { rules.ends_within_gap(request, stages[..done]) } by {
     moved = stages[..done].sum(stage => stage.step * direction.sign)
     prove 0 <= moved <= notches
     travel_together(direction, group, stages[..done])
-    cases direction
   }
 
   travel_together(direction, group, stages)
@@ -143,8 +141,6 @@ proof fn starts_sound(request: Request, direction: Direction) {
   if request.limits.neighbor_gap == 0 {
     prove every i in 0..gates.size { gates[i].present == gates[0].present }
     prove every i in 0..gates.size { gates[i].target == gates[0].target }
-    prove balance.bank_flow(gates, direction.sign) <= obstacle.flow_of_moving(gates)
-    prove to_go(gates[0], direction) == 0
   }
 }
 
@@ -208,14 +204,12 @@ proof fn keeps_following(
   claim after.flow_left() == before.flow_left() - stage.step.abs() * before.flow_of(stage.group)
 
   rise_uses_flow(before.gates, stage.step.abs(), stage.group, after.gates)
-  prove rules.group_flow(request.gates, stage.group) == before.flow_of(stage.group)
-  prove stage.group.has(true)
   prove rules.is_allowed(request, stage)
   prove every i in 0..request.gates.size {
     rules.travel(stages + [stage], i) == rules.travel(stages, i) + rules.shift(stage, i)
   }
 
-  prove rules.ends_within_gap(request, stages + [stage]) by { cases before.direction }
+  prove rules.ends_within_gap(request, stages + [stage])
   prove rules.always_keeps_gap(request, stages + [stage])
 }
 
@@ -240,8 +234,6 @@ proof fn rise_uses_flow(before: [Climber], step: Int, members: [Bool], after: [C
 proof fn ends_as_sweep(request: Request, stages: [Stage], sweep: Sweep) {
   require sweep.follows(request, stages) and sweep.flow_left() <= 0
   claim is_sweep(request, sweep.direction, stages)
-
-  prove every gate in sweep.gates { gate.left == 0 }
 }
 
 // Of the gates that still have to move, the lowest can rise a notch. A neighbor is either no lower,
@@ -249,8 +241,6 @@ proof fn ends_as_sweep(request: Request, stages: [Stage], sweep: Sweep) {
 proof fn some_gate_is_free(sweep: Sweep, budget: Int) {
   require sweep.is_sound() and sweep.flow_left() > 0 and sweep.affords_any_gate(budget)
   claim any gate in 0..sweep.gates.size { sweep.is_free(gate, 1, budget) }
-
-  prove any gate in sweep.gates { gate.left > 0 }
 
   if sweep.gates.find_min_by(gate => if gate.left > 0 { gate.level } else { max_notch + 1 })
       is some(lowest) {
