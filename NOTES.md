@@ -13,6 +13,7 @@ None.
 7. If the gates start within my limits and a safe order exists, I get one.
 8. Gates that all go the same distance the same way move together, in steps within a notch of each
    other, whenever my flow limit lets them. README.md has the whole rule, under "Balance".
+9. If I ask for an order, exit 0 means that it was written, and 1, 2 or 4 that nothing was.
 
 ## Other rules
 - If the present openings already break the neighbor limit, the request is refused, even if one

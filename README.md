@@ -49,7 +49,7 @@ legacy/orders.h describes the format.
 | 1 | There's no order within the limits. The message says what's in the way. |
 | 2 | The command line or the request is wrong, or can't be read. |
 | 3 | The order couldn't be saved or printed. If printing cut it short, the replay refuses it. |
-| 4 | The planned order failed its check, which is a bug in this program. |
+| 4 | The planned order failed its check, because the old replay refused or misread it. |
 
 After 1, 2 or 4 no order is printed, and a file that's already at `--out` is left as it was.
 
@@ -73,26 +73,45 @@ Either way, opening and closing take turns: each stage comes from the direction 
 smaller share of its change in flow.
 
 ## How sure it is
-**Checked on every run.** The old replay plays the order, and the openings that it reports must
-- start at the present notches, and end at exactly the targets;
-- keep neighboring gates within `neighbor_gap` after every stage;
-- never change the flow by more than `flow_change` in one stage;
-- never move a gate that's out of service;
-- move some gate in every stage, and only toward its target: never past it, and never back.
+**Proved.** The claims on the whole command are in src/main.stet.
+- **What's written is right.** Read as the format lays it out, any order that's saved or printed
+  keeps these rules for the request in the REQUEST file (src/rules.stet):
+  - It starts at the present notches, and ends at exactly the targets.
+  - Neighboring gates are within `neighbor_gap` at the start, and after every stage.
+  - No stage changes the flow by more than `flow_change`.
+  - A gate that's out of service never moves.
+  - Every stage moves some gate, and only toward its target: never past it, and never back.
 
-**Proved.** That check passes exactly when those five things hold. The only bytes that the command
-saves or prints as an order are ones that were replayed and passed it. Whenever the planner returns
-stages, those of a bank keep the three rules under "Balance".
+  A bank's records also keep the three rules under "Balance" (src/balance.stet). The text is a whole
+  order with only one reading, and its stage numbers fit their five digits.
+- **If there's an order, you get one.** The planner always finishes, never panics, and refuses a
+  request only if no order keeps the first four rules, even one that takes gates the long way round.
+  Exit 1 means just that. Exit 2 means that the command line or the request was refused or couldn't
+  be read, and exit 4 that the old replay refused or misreported a right order.
+- **The exit code tells what was written.** Apart from a call for help, exit 0 means that exactly
+  one order was written. Before exit 1, 2 or 4, no file is changed and no order is printed. Exit 3
+  means that the one attempt failed.
+- **It goes where you asked:** to the `--out` file, once that was found not to be the request, or
+  else to standard output. No other file is written.
+
+**Checked on every run.** The old replay plays the order, and the openings that it reports have to
+keep the same five rules (src/safety.stet). It's proved that this check passes exactly when they do,
+and that nothing is written unless it has passed.
+
+**Where the proofs stop.**
+- They go by `says` in src/order_format.stet and by src/rules.stet, which restate legacy/orders.h.
+  Nothing is proved of the C code itself. It runs in a sandbox, and if it crashes, the command
+  panics before it writes anything.
+- They rely on Stet's library for the command line, for what JSON means and for reading and saving
+  files, and suppose that memory and time don't run out.
 
 **Only tested.**
-- The C module, and so that the openings it reports are what the order says. It runs in a sandbox.
-- That the request is read correctly, that the planned stages are the records that get written, and
-  that the format matches the old writer's byte for byte.
-- That an order is found whenever one exists and the gates start within the limits. This is compared
-  with a search of every order on three-gate dams, and tried on larger random ones.
-- How gates that aren't a bank are grouped, and that opening and closing take turns, on examples.
-- That the total flow stays within one `flow_change` of the range from its present value to its
-  target.
+- That the C replay plays an order as the format says, against a model, and that the format matches
+  the old writer's byte for byte.
+- The request's field names, ranges and defaults, and what each message says.
+- How gates that aren't a bank are grouped, on examples.
+- That opening and closing take turns, and that the total flow stays within one `flow_change` of the
+  range from its present value to its target, on random dams.
 - That a crash, a failing disk or a second run never leaves part of an order in the file.
 
 The longest possible order, of 63,936 stages, takes about four seconds.
