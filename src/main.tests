@@ -1,7 +1,7 @@
 // These tests run the real main and the real C replay on a simulated machine.
 import server/scenarios {
-  CommandResult, check_all_or_nothing, check_concurrent, read_file, run_command, start_command,
-  write_file,
+  CommandResult, check_all_or_nothing, check_concurrent, main_host, read_file, run_command,
+  start_command, write_file,
 }
 import ./old_orders { Notch }
 
@@ -93,6 +93,17 @@ test "an order that can't be saved or printed is reported" with scenarios {
     process = start_command("flood.json")
     process.close_output()
     expect process.wait_for_exit(1m) == 3
+  })
+}
+
+test "an --out that can't be reached is a failed save, and not a bad request" with scenarios {
+  with_tool(() => {
+    main_host().edit_disk(disk => { disk.denied = ["order"] })
+    expect run_command("flood.json --out order")
+      == refused(3, `can't write the order: "order": access is denied`)
+
+    write_file("bad.json", flood.replace("600", "149"))
+    expect run_command("bad.json --out order").exit_code == 1
   })
 }
 
