@@ -41,12 +41,14 @@ spec fn has_no_order() -> Bool {
   }
 }
 
+// The fault is in the command line or the REQUEST file, and not in any other file.
 spec fn is_input_bad() -> Bool {
-  cli.read<Options> failed _
-    or io.is_same_file failed _
-    or io.is_same_file returned true
-    or io.read failed _
-    or any request.parse(source) failed _ { is_request_file(source) }
+  cli.read<Options> failed _ or any cli.read<Options> returned options {
+    path = options.request.path()
+    io.read(path) failed _
+      or (any request.parse(source) failed _ { is_request_file(source) })
+      or (options.out is some(out) and io.is_same_file(path, out.path()) returned true)
+  }
 }
 
 // The old replay refused a right order, or reported other openings than the order says.
