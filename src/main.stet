@@ -50,14 +50,6 @@ table Trouble  | exit_code: u8 {
 
 type Failure { trouble: Trouble, message: Text }
 
-fn read_request(options: Options) -> Request {
-  if options.out is some(out) and io.is_same_file(options.request.path(), out.path()) {
-    fail Failure { trouble: :bad_input, message: "--out would overwrite the request" }
-  }
-
-  request.parse(io.read(options.request.path()))
-}
-
 fn checked_order(asked: Request) -> Text {
   stages = plan.stages(asked)
   order = order_format.text(asked.present(), stages)
@@ -67,10 +59,18 @@ fn checked_order(asked: Request) -> Text {
   order
 }
 
+fn write_order(options: Options, order: Str) {
+  out = options.out else return io.write_stdout(order)
+  if io.is_same_file(options.request.path(), out.path()) {
+    fail Failure { trouble: :bad_input, message: "--out would overwrite the request" }
+  }
+
+  io.save(out.path(), order)
+}
+
 fn run(options: Options) {
-  asked = read_request(options) catch e {
+  asked = request.parse(io.read(options.request.path())) catch e {
     fail match e {
-      Failure(failure) => failure
       io.Error(error) => Failure { trouble: :bad_input, message: "{error}" }
       json.Error(error) => Failure { trouble: :bad_input, message: "{options.request}: {error}" }
     }
@@ -84,10 +84,8 @@ fn run(options: Options) {
     }
   }
 
-  {
-    if options.out is some(out) { io.save(out.path(), order) } else { io.write_stdout(order) }
-  } catch e {
-    fail Failure { trouble: :not_written, message: "can't write the order: {e}" }
+  write_order(options, order) catch io.Error(error) {
+    fail Failure { trouble: :not_written, message: "can't write the order: {error}" }
   }
 }
 
@@ -101,7 +99,7 @@ fn main() -> u8 {
   claim result <= 4
   claim io.save.calls.size + io.write_stdout.calls.size <= 1
   claim (result == 0) == (io.save returned _ or io.write_stdout returned _)
-  claim (result == 3) == (io.save failed _ or io.write_stdout failed _)
+  claim (result == 3) == has_write_failed()
   claim if result is 1 | 2 | 4 { io.save never called and io.write_stdout never called }
   claim never uses Exit except [cli.read]
 

@@ -51,6 +51,13 @@ spec fn is_input_bad() -> Bool {
   }
 }
 
+// A save begins by looking at the --out file, to see that it isn't the request.
+spec fn has_write_failed() -> Bool {
+  io.write_stdout failed _ or io.save failed _ or any cli.read<Options> returned options {
+    options.out is some(out) and io.is_same_file(options.request.path(), out.path()) failed _
+  }
+}
+
 // The old replay refused a right order, or reported other openings than the order says.
 spec fn is_replay_at_fault() -> Bool {
   any request.parse(_) returned asked {
