@@ -1,15 +1,18 @@
 // Finds what rules out every order for a request, so that the dispatcher can be told what to
 // change.
+import ./old_orders { max_gates }
 import ./order_format { Stage }
 import ./request { Gate, Request }
 import ./rules
 
 // Gates are numbered from 1 here, as a dispatcher counts them.
+pub type GateNumber = Int where 1 <= it <= max_gates
+
 pub type Obstacle =
-  | out_of_service(gate: Int)
-  | present_gap(left_gate: Int)
-  | target_gap(left_gate: Int)
-  | notch_too_large(gate: Int)
+  | out_of_service(gate: GateNumber)
+  | present_gap(left_gate: GateNumber)
+  | target_gap(left_gate: GateNumber)
+  | notch_too_large(gate: GateNumber)
   | all_must_move_together
 
 pub Obstacle is Shown {
@@ -46,11 +49,30 @@ pub spec fn flow_of_moving(gates: [Gate]) -> Int {
   gates.sum(gate => if gate.target == gate.present { 0 } else { gate.flow_per_notch })
 }
 
+// What the obstacle's message says is so, of the gates that it names.
+spec fn is_true_of(request: Request, obstacle: Obstacle) -> Bool {
+  Request { gates, limits } = request
+  match obstacle {
+    :out_of_service(number) =>
+      gates.get(number - 1) is some(gate) and gate.out_of_service and gate.target != gate.present
+    :present_gap(left) => left < gates.size
+      and (gates[left - 1].present - gates[left].present).abs() > limits.neighbor_gap
+    :target_gap(left) => left < gates.size
+      and (gates[left - 1].target - gates[left].target).abs() > limits.neighbor_gap
+    :notch_too_large(number) => gates.get(number - 1) is some(gate)
+      and gate.target != gate.present
+      and gate.flow_per_notch > limits.flow_change
+    :all_must_move_together =>
+      limits.neighbor_gap == 0 and flow_of_moving(gates) > limits.flow_change
+  }
+}
+
 // If there's no obstacle, an order exists. Of the gates that still have to open, the lowest can
 // always open a notch without leaving a neighbor too far behind, and likewise the highest can
 // always close. Only a neighbor gap of 0 forces gates to move together.
 pub fn find(request: Request) -> Obstacle? {
   claim (result is none) == is_clear(request)
+  claim if result is some(found) { is_true_of(request, found) }
 
   Request { gates, limits } = request
   if gates.find_where(gate => gate.out_of_service and gate.target != gate.present) is some(i) {
