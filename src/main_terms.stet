@@ -60,9 +60,10 @@ spec fn has_write_failed() -> Bool {
 
 // The old replay refused a right order, or reported other openings than the order says.
 spec fn is_replay_at_fault() -> Bool {
-  any request.parse(_) returned asked {
-    any order_format.text(present, stages) returned text {
-      rules.is_safe(asked, stages)
+  any request.parse(source) returned asked {
+    is_request_file(source) and any order_format.text(present, stages) returned text {
+      present == asked.gates.map(gate => gate.present)
+        and rules.is_safe(asked, stages)
         and order_format.says(text, present, stages)
         and (OldOrders.replay(text) failed _
           or any OldOrders.replay(order) returned history {
