@@ -1,6 +1,8 @@
 // spillway REQUEST [--out ORDER]
 //
 // Plans a staged gate order, has the old replay check it, and only then writes it.
+must only panic explicitly
+
 part main_terms
 
 import cli
