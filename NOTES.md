@@ -1,7 +1,14 @@
 # Notes
 
 ## Open questions
-None.
+1. Should printing stay the default? It can't keep rule 6: a full disk or a closed pipe can leave
+   part of an order. The command then exits with 3, and the old replay refuses that part. The
+   alternative is to require `--out`.
+2. Should `--out` take a named pipe, or `>(command)`? Today it exits with 3, since a pipe can't be
+   given an order whole or not at all. The alternative is to write to it, as printing does.
+3. Should gates that are nearly a bank be balanced too? Today they have no such promise. With 100 a
+   notch and a `flow_change` of 3000, ten gates from 0 to 3 and one from 0 to 2 get stages of 3,000
+   and 200. The alternative is a wider rule, under which they could get 2,200 and 1,000.
 
 ## Rules that must always hold
 1. Replaying my order takes every gate from its present notch to exactly the one I asked for.
@@ -29,3 +36,5 @@ None.
 - A gate that's out of service and has a different target is refused, and not skipped.
 - A request with an unknown or repeated field is refused, so that a misspelled mark isn't ignored.
 - `--out` may not name the request's own file.
+- The request is judged before `--out` is looked at. So one that has no order exits with 1, whatever
+  `--out` names.

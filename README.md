@@ -50,8 +50,13 @@ legacy/orders.h describes the format.
 | 2 | The command line or the request is wrong, or can't be read. |
 | 3 | The order couldn't be saved or printed. If printing cut it short, the replay refuses it. |
 | 4 | The planned order failed its check, because the old replay refused or misread it. |
+| 101 | The process that runs the old replay crashed or couldn't be used. |
 
 After 1, 2 or 4 no order is printed, and a file that's already at `--out` is left as it was.
+A copy of the command that has lost the rest of out/ can't start. It says so, and exits with 2.
+
+An `--out` in /dev, such as /dev/stdout or /dev/fd/3, is written directly, so it can be cut short
+as printing can. A run that's killed while it saves may leave a hidden temporary file behind.
 
 ## Balance
 The gates that have to open are a *bank* if they all have the same number of notches to go, and one
@@ -86,13 +91,15 @@ smaller share of its change in flow.
   order with only one reading, and its stage numbers fit their five digits.
 - **If there's an order, you get one.** The planner always finishes, never panics, and refuses a
   request only if no order keeps the first four rules, even one that takes gates the long way round.
-  Exit 1 means just that. Exit 2 means that the command line or the request was refused or couldn't
-  be read, and exit 4 that the old replay refused or misreported a right order.
+  Exit 1 means just that, and the cause that src/obstacle.stet finds is true of the gates it names.
+  Once the command has started, exit 2 means that the command line or the REQUEST file was refused
+  or couldn't be read, and exit 4 that the old replay refused or misreported a right order. No
+  index, sum or conversion in the Stet code can fail.
 - **The exit code tells what was written.** Apart from a call for help, exit 0 means that exactly
   one order was written. Before exit 1, 2 or 4, no file is changed and no order is printed. Exit 3
-  means that the one attempt failed.
+  means that the one attempt failed, which for a save includes looking at the `--out` file.
 - **It goes where you asked:** to the `--out` file, once that was found not to be the request, or
-  else to standard output. No other file is written.
+  else to standard output. No other file is saved.
 
 **Checked on every run.** The old replay plays the order, and the openings that it reports have to
 keep the same five rules (src/safety.stet). It's proved that this check passes exactly when they do,
@@ -114,4 +121,5 @@ and that nothing is written unless it has passed.
   range from its present value to its target, on random dams.
 - That a crash, a failing disk or a second run never leaves part of an order in the file.
 
-The longest possible order, of 63,936 stages, takes about four seconds.
+The longest possible order, of 63,936 stages, takes about four seconds. The slowest request found
+takes about fifteen: 64 gates of very unlike sizes, each going some 900 notches under tight limits.
