@@ -1,26 +1,31 @@
 # Notes
 
 ## Open questions
-1. Should printing stay the default? It can't keep rule 6: a full disk or a closed pipe can leave
-   part of an order. The command then exits with 3, and the old replay refuses that part. The
-   alternative is to require `--out`.
-2. Should `--out` take a named pipe, or `>(command)`? Today it exits with 3, since a pipe can't be
-   given an order whole or not at all. The alternative is to write to it, as printing does.
-3. Should gates that are nearly a bank be balanced too? Today they have no such promise. With 100 a
-   notch and a `flow_change` of 3000, ten gates from 0 to 3 and one from 0 to 2 get stages of 3,000
-   and 200. The alternative is a wider rule, under which they could get 2,200 and 1,000.
+1. Is "raising the release" measured from the present flow? It's taken that way in rule 12. Two
+   requests from the same present notches can't be compared so, under the ticket's steps. From two
+   shut gates of 350 and 100 a notch, with a `neighbor_gap` of 3, a release of 300 gets the targets
+   0 3, and one of 350 gets 1 0.
 
 ## Rules that must always hold
-1. Replaying my order takes every gate from its present notch to exactly the one I asked for.
+1. Replaying my order takes every gate from its present notch to exactly its target: the one that
+   I gave, or the one that was worked out from my release.
 2. After every stage, no two neighboring gates are further apart than my limit.
 3. No stage changes the flow by more than my limit.
 4. A gate that I marked out of service never moves.
 5. A gate only ever moves toward its target: never past it, and never back.
-6. I get a whole order that the old replay accepts, or nothing: never part of one.
-7. If the gates start within my limits and a safe order exists, I get one.
+6. I get a whole order that the old replay accepts, or nothing: never part of one. The exception is
+   printing that's cut short, which exits with 3, and the old replay refuses the part.
+7. If the gates start within my limits and a safe order exists, I get one. A release also has to be
+   between the least and the greatest total that the gates can be set to.
 8. Gates that all go the same distance the same way move together, in steps within a notch of each
    other, whenever my flow limit lets them. README.md has the whole rule, under "Balance".
 9. If I ask for an order, exit 0 means that it was written, and 1, 2 or 4 that nothing was.
+10. An order for a release never ends above it, and ends short by less than one notch of the largest
+    gate (of all gates together, if `neighbor_gap` is 0).
+11. No gate ever goes above its top notch, and a target that I gave is met exactly.
+12. Unless a target that I gave moves a gate, a release above the present flow closes no gate, one
+    below it opens none, and asking for the present flow moves nothing.
+13. The order for a release is exactly the one that its targets get when I give them by hand.
 
 ## Other rules
 - If the present openings already break the neighbor limit, the request is refused, even if one
@@ -38,3 +43,9 @@
 - `--out` may not name the request's own file.
 - The request is judged before `--out` is looked at. So one that has no order exits with 1, whatever
   `--out` names.
+- A `null` for `release`, `target` or `top_notch` is refused, and isn't taken as leaving it out.
+- If every gate is fixed, there's one setting, so the release has to be exactly its total.
+- With a `neighbor_gap` of 0, gates are free even if one notch of them all exceeds `flow_change`. So
+  the totals in a refusal count those notches, and a release that would move the gates is refused
+  because they can't move together. That cause comes first only if a given target moves a gate.
+- If the line with the targets can't be written to standard error, the exit code is still 0.
