@@ -15,9 +15,11 @@ import ./obstacle { Obstacle }
 import ./old_orders { BadOrder, OldOrders }
 import ./order_format { Stage }
 import ./plan
-import ./request { Request }
+import ./request { Given, MissingTarget, Request }
 import ./rules
 import ./safety { Breach }
+import ./target_rules
+import ./targets
 
 // **Nothing wrong or unchecked is written.** The only bytes that are saved or printed as an order
 // keep every rule for the request in the REQUEST file, both as the format reads them and as the old
@@ -71,13 +73,15 @@ fn write_order(options: Options, order: Str) {
 }
 
 fn run(options: Options) {
-  asked = request.parse(io.read(options.request.path())) catch e {
+  given = request.parse(io.read(options.request.path())) catch e {
     fail match e {
       io.Error(error) => Failure { trouble: :bad_input, message: "{error}" }
       json.Error(error) => Failure { trouble: :bad_input, message: "{options.request}: {error}" }
+      MissingTarget(error) => Failure { trouble: :bad_input, message: "{options.request}: {error}" }
     }
   }
 
+  asked = targets.settle(given)
   order = checked_order(asked) catch e {
     fail match e {
       Obstacle(found) => Failure { trouble: :no_order, message: "no order: {found}" }

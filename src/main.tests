@@ -72,8 +72,24 @@ test "a request that can't be read is refused" with scenarios {
     write_file("bad.json", flood.replace("150", "0"))
     expect run_command("bad.json")
       == refused(2, `bad.json: "gates[4].flow_per_notch": must be 1 to 1000000`)
+    write_file("bad.json", flood.replace(`"target": 5,`, ""))
+    expect run_command("bad.json") == refused(2, `bad.json: "gates[2].target": is needed`)
     expect run_command("missing") == refused(2, `"missing": no such file or folder`)
     expect run_command("").exit_code == 2
+  })
+}
+
+test "a target above its gate's top notch is refused" with scenarios {
+  with_tool(() => {
+    write_file(
+      "bad.json",
+      `{"limits": {"neighbor_gap": 2, "flow_change": 1000}, "gates": [`
+        + `{"present": 0, "target": 4, "flow_per_notch": 100},`
+        + `{"present": 0, "target": 5, "flow_per_notch": 100, "top_notch": 4}]}`,
+    )
+
+    expect run_command("bad.json")
+      == refused(2, `bad.json: "gates[1]": must not have a present or target above its top_notch`)
   })
 }
 

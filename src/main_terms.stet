@@ -2,9 +2,17 @@
 part of main
 
 spec fn may_be_written(bytes: [u8]) -> Bool {
-  any request.parse(source) returned asked {
-    is_request_file(source) and is_right(asked, bytes) and is_checked(asked, bytes)
+  any targets.settle(given) returned asked {
+    is_answer(given, asked) and is_right(asked, bytes) and is_checked(asked, bytes)
   }
+}
+
+spec fn is_answer(given: Given, asked: Request) -> Bool {
+  is_given(given) and target_rules.answers(given, asked)
+}
+
+spec fn is_given(given: Given) -> Bool {
+  any request.parse(source) returned parsed { is_request_file(source) and parsed == given }
 }
 
 spec fn is_right(asked: Request, bytes: [u8]) -> Bool {
@@ -36,8 +44,8 @@ spec fn is_out_file(path: Path) -> Bool {
 }
 
 spec fn has_no_order() -> Bool {
-  any request.parse(source) returned asked {
-    is_request_file(source) and every stages: List<Stage> { not rules.keeps_limits(asked, stages) }
+  any targets.settle(given) returned asked {
+    is_answer(given, asked) and every stages: List<Stage> { not rules.keeps_limits(asked, stages) }
   }
 }
 
@@ -60,8 +68,8 @@ spec fn has_write_failed() -> Bool {
 
 // The old replay refused a right order, or reported other openings than the order says.
 spec fn is_replay_at_fault() -> Bool {
-  any request.parse(source) returned asked {
-    is_request_file(source) and any order_format.text(present, stages) returned text {
+  any targets.settle(given) returned asked {
+    is_answer(given, asked) and any order_format.text(present, stages) returned text {
       present == asked.gates.map(gate => gate.present)
         and rules.is_safe(asked, stages)
         and order_format.says(text, present, stages)

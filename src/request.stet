@@ -1,6 +1,6 @@
 // What a dispatcher asks for: each gate's present and target notch, and the dam's limits.
 import json { Json }
-import ./old_orders { Notch, max_gates }
+import ./old_orders { Notch, max_gates, max_notch }
 
 // Flows are in cubic meters a second. The most for one notch is about ten times the Yangtze's
 // greatest flood, and keeps every total within an Int.
@@ -16,28 +16,77 @@ pub data Gate {
 }
 
 // The gates in order from the left bank, so that each is the neighbor of the next.
-pub type Gates = List<Gate> where 1 <= it.size <= max_gates, "must have 1 to 64 gates"
+pub type Gates = List<Gate> where 1 <= it.size <= max_gates
 
 pub data Limits {
   neighbor_gap: Limit,  // how many notches apart two neighboring gates may be
   flow_change: Limit,   // how much one stage may raise or lower the total flow
 }
 
+// What the planner takes, in which every gate has a target.
 pub data Request { limits: Limits, gates: Gates }
-
-Request is Json
-
-// Reading is strict, or a misspelled "out_of_service" would leave its gate free to move.
-pub fn parse(source: [u8]) -> Request {
-  claim if succeeds { json.means_strictly(json.unmarked(source), result) }
-  claim every asked: Request {
-    if is_utf8(json.unmarked(source)) and json.means_strictly(json.unmarked(source), asked) {
-      succeeds
-    }
-  }
-
-  json.decode_strict<Request>(source)
-}
 
 pub fn Request.present(self) -> List<Notch> { @gates.map(gate => gate.present) }
 pub fn Request.target(self) -> List<Notch> { @gates.map(gate => gate.target) }
+
+// A request as the dispatcher gave it.
+pub data Given { limits: Limits, gates: GivenGates }
+
+pub type GivenGates = List<GivenGate> where 1 <= it.size <= max_gates, "must have 1 to 64 gates"
+
+pub data GivenGate {
+  present: GivenNotch,
+  target: GivenNotch? = none,
+  flow_per_notch: NotchFlow,
+  out_of_service: Bool = false,
+  top_notch: Notch = max_notch,
+}
+  where present <= top_notch and (target else 0) <= top_notch,
+    "must not have a present or target above its top_notch"
+
+pub type GivenNotch = Int where 0 <= it <= max_notch, "must be 0 to 999, and not above top_notch"
+
+Given is Json { null_is_none = false }
+GivenGate is Json { null_is_none = false }
+
+pub data MissingTarget { index: Size }
+
+pub MissingTarget is Shown {
+  fn text(self) -> LogLine { "\"gates[{@index}].target\": is needed" }
+}
+
+pub spec fn is_complete(given: Given) -> Bool {
+  every gate in given.gates { gate.target is not none }
+}
+
+// Reading is strict, or a misspelled "out_of_service" would leave its gate free to move.
+pub fn parse(source: [u8]) -> Given {
+  claim if succeeds {
+    json.means_strictly(json.unmarked(source), result) and is_complete(result)
+  }
+
+  claim every given: Given {
+    text = json.unmarked(source)
+    if is_utf8(text) and json.means_strictly(text, given) and is_complete(given) { succeeds }
+  }
+
+  given = json.decode_strict<Given>(source)
+  if given.gates.find_where(gate => gate.target is none) is some(index) {
+    fail MissingTarget { index }
+  }
+
+  given
+}
+
+pub fn Given.with_targets(self, targets: [Notch]) -> Request {
+  require targets.size == @gates.size
+
+  gates = List.filled_by(@gates.size, i => Gate {
+    present: @gates[i].present,
+    target: targets[i],
+    flow_per_notch: @gates[i].flow_per_notch,
+    out_of_service: @gates[i].out_of_service,
+  })
+
+  Request { limits: @limits, gates }
+}

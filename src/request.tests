@@ -2,12 +2,18 @@ const sample = `{"limits": {"neighbor_gap": 2, "flow_change": 300}, "gates": [`
   + `{"present": 0, "target": 4, "flow_per_notch": 100},`
   + `{"present": 2, "target": 2, "flow_per_notch": 80, "out_of_service": true}]}`
 
-test "a request is read, and its gates are in service unless it says otherwise" {
-  expect parse(sample) == Request {
+test "a request is read, and its gates are in service and open to 999 unless it says otherwise" {
+  expect parse(sample) == Given {
     limits: Limits { neighbor_gap: 2, flow_change: 300 },
     gates: [
-      Gate { present: 0, target: 4, flow_per_notch: 100, out_of_service: false },
-      Gate { present: 2, target: 2, flow_per_notch: 80, out_of_service: true },
+      GivenGate {
+        present: 0,
+        target: 4,
+        flow_per_notch: 100,
+        out_of_service: false,
+        top_notch: 999,
+      },
+      GivenGate { present: 2, target: 2, flow_per_notch: 80, out_of_service: true },
     ],
   }
 }
@@ -20,16 +26,27 @@ fn refusal(part: Str, replacement: Str) -> Text {
 
 test refusal {
   `"target": 4`, `"target": 999`          => "accepted"
-  `"target": 4`, `"target": 1000`         => `"gates[0].target": must be 0 to 999`
+  `"target": 4`, `"target": 1000`         => `"gates[0].target": must be 0 to 999, and not above top_notch`
   `"target": 4`, `"target": 4.5`          => `"gates[0].target": must be a whole number`
   `"target": 4,`, ""                      => `"gates[0].target": is needed`
-  `"present": 0`, `"present": -1`         => `"gates[0].present": must be 0 to 999`
+  `"target": 4`, `"target": null`         => `"gates[0].target": is null`
+  `"present": 0`, `"present": -1`         => `"gates[0].present": must be 0 to 999, and not above top_notch`
   "100", "0"                              => `"gates[0].flow_per_notch": must be 1 to 1000000`
   "100", "1000001"                        => `"gates[0].flow_per_notch": must be 1 to 1000000`
   "300", "-1"                             => `"limits.flow_change": must be at least 0`
   `"neighbor_gap": 2,`, ""                => `"limits.neighbor_gap": is needed`
   "true", `true, "out_of_service": false` => `"gates[1].out_of_service": appears twice`
   "true", "null"                          => `"gates[1].out_of_service": is null`
+}
+
+test "a present or target may be at the top notch, and not above it" {
+  above = "must not have a present or target above its top_notch"
+  expect refusal("100", `100, "top_notch": 4`) == "accepted"
+  expect refusal("100", `100, "top_notch": 3`) == `"gates[0]": ` + above
+  expect refusal(`"present": 0`, `"present": 5, "top_notch": 5`) == "accepted"
+  expect refusal(`"present": 0`, `"present": 5, "top_notch": 4`) == `"gates[0]": ` + above
+  expect refusal("100", `100, "top_notch": 1000`) == `"gates[0].top_notch": must be 0 to 999`
+  expect refusal("100", `100, "top_notch": null`) == `"gates[0].top_notch": is null`
 }
 
 test "a misspelled mark is refused, and not ignored" {
