@@ -1,7 +1,7 @@
 // Requests for the tests of several modules.
 import random
 import ./old_orders { Notch }
-import ./request { Gate, Limit, Limits, Request }
+import ./request { Gate, Given, Limit, Limits, Request }
 
 // A dam whose gates are all in service, and pass 100 for each notch.
 pub fn dam(present: [Notch], target: [Notch], gap: Limit, flow: Limit) -> Request {
@@ -13,6 +13,13 @@ pub fn dam(present: [Notch], target: [Notch], gap: Limit, flow: Limit) -> Reques
       flow_per_notch: 100,
     }),
   }
+}
+
+// The same, in which a gate may have no target.
+pub fn given_dam(present: [Notch], target: [Notch?], gap: Limit, flow: Limit) -> Given {
+  var given = dam(present, present, gap, flow).by_hand()
+  for i, notch in target { given.gates[i].target = notch }
+  given
 }
 
 // The openings of three gates that each have the notches 0 to 2.

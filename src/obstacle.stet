@@ -2,7 +2,7 @@
 // change.
 import ./old_orders { max_gates }
 import ./order_format { Stage }
-import ./request { Gate, Request }
+import ./request { Gate, Given, GivenGate, Request }
 import ./rules
 
 // Gates are numbered from 1 here, as a dispatcher counts them.
@@ -50,49 +50,64 @@ pub spec fn flow_of_moving(gates: [Gate]) -> Int {
 }
 
 // What the obstacle's message says is so, of the gates that it names.
-spec fn is_true_of(request: Request, obstacle: Obstacle) -> Bool {
-  Request { gates, limits } = request
+pub spec fn is_true_of(given: Given, obstacle: Obstacle) -> Bool {
+  Given { gates, limits, .. } = given
   match obstacle {
     :out_of_service(number) =>
-      gates.get(number - 1) is some(gate) and gate.out_of_service and gate.target != gate.present
+      gates.get(number - 1) is some(gate) and gate.out_of_service and is_moved(gate)
     :present_gap(left) => left < gates.size
       and (gates[left - 1].present - gates[left].present).abs() > limits.neighbor_gap
     :target_gap(left) => left < gates.size
-      and (gates[left - 1].target - gates[left].target).abs() > limits.neighbor_gap
+      and gates[left - 1].target is some(a)
+      and gates[left].target is some(b)
+      and (a - b).abs() > limits.neighbor_gap
     :notch_too_large(number) => gates.get(number - 1) is some(gate)
-      and gate.target != gate.present
+      and is_moved(gate)
       and gate.flow_per_notch > limits.flow_change
-    :all_must_move_together =>
-      limits.neighbor_gap == 0 and flow_of_moving(gates) > limits.flow_change
+    :all_must_move_together => limits.neighbor_gap == 0
+      and (any gate in gates { is_moved(gate) })
+      and gates.sum(gate => gate.flow_per_notch) > limits.flow_change
   }
 }
+
+spec fn is_moved(gate: GivenGate) -> Bool { gate.target is some(target) and target != gate.present }
 
 // If there's no obstacle, an order exists. Of the gates that still have to open, the lowest can
 // always open a notch without leaving a neighbor too far behind, and likewise the highest can
 // always close. Only a neighbor gap of 0 forces gates to move together.
 pub fn find(request: Request) -> Obstacle? {
   claim (result is none) == is_clear(request)
-  claim if result is some(found) { is_true_of(request, found) }
+  claim if result is some(found) { is_true_of(request.by_hand(), found) }
 
-  Request { gates, limits } = request
-  if gates.find_where(gate => gate.out_of_service and gate.target != gate.present) is some(i) {
+  find_in_given(request.by_hand())
+}
+
+// Finds an obstacle in the present notches or the given targets, which no choice of the other
+// targets could remove.
+pub fn find_in_given(given: Given) -> Obstacle? {
+  claim if result is some(found) { is_true_of(given, found) }
+
+  Given { gates, limits, .. } = given
+  if gates.find_where(gate => gate.out_of_service and gate.must_move()) is some(i) {
     return :out_of_service(i + 1)
   }
 
   for i in 1..gates.size {
     (left, right) = (gates[i - 1], gates[i])
     if (left.present - right.present).abs() > limits.neighbor_gap { return :present_gap(i) }
-    if (left.target - right.target).abs() > limits.neighbor_gap { return :target_gap(i) }
+    if left.target is some(a) and right.target is some(b) and (a - b).abs() > limits.neighbor_gap {
+      return :target_gap(i)
+    }
   }
 
-  var moving_flow = 0
-  for i, gate in gates {
-    if gate.target == gate.present { continue }
-    if gate.flow_per_notch > limits.flow_change { return :notch_too_large(i + 1) }
-    moving_flow += gate.flow_per_notch
+  if gates.find_where(gate => gate.must_move() and gate.flow_per_notch > limits.flow_change)
+      is some(i) {
+    return :notch_too_large(i + 1)
   }
 
-  if limits.neighbor_gap == 0 and moving_flow > limits.flow_change {
+  if limits.neighbor_gap == 0
+      and gates.any(gate => gate.must_move())
+      and gates.sum(gate => gate.flow_per_notch) > limits.flow_change {
     return :all_must_move_together
   }
 

@@ -1,4 +1,4 @@
-import ./dams { dam, each_small_request, small_openings, tight_request }
+import ./dams { dam, each_small_request, given_dam, small_openings, tight_request }
 import ./old_orders { Notch }
 
 test find {
@@ -9,6 +9,17 @@ test find {
   dam([0, 1, 0], [0, 1, 0], 2, 0)   => none
   dam([1, 1, 1], [5, 5, 5], 0, 299) => :all_must_move_together
   dam([1, 1, 1], [5, 5, 5], 0, 300) => none
+}
+
+test find_in_given {
+  given_dam([0, 0, 3], [none, none, none], 2, 100) => :present_gap(2)
+  given_dam([0, 0, 0], [none, 3, 0], 2, 100)       => :target_gap(2)
+  given_dam([0, 0, 0], [none, 9, none], 2, 100)    => none
+  given_dam([0, 0, 0], [none, 1, none], 2, 99)     => :notch_too_large(2)
+  given_dam([0, 0, 0], [none, 0, none], 2, 99)     => none
+  given_dam([1, 1, 1], [none, 5, none], 0, 299)    => :all_must_move_together
+  given_dam([1, 1, 1], [none, 5, none], 0, 300)    => none
+  given_dam([1, 1, 1], [none, none, none], 0, 299) => none
 }
 
 test "a gate that's out of service can't be given a new target" {

@@ -90,3 +90,17 @@ pub fn Given.with_targets(self, targets: [Notch]) -> Request {
 
   Request { limits: @limits, gates }
 }
+
+// The same request, as a dispatcher would give it with every target.
+pub fn Request.by_hand(self) -> Given {
+  gates = @gates.map(gate => GivenGate {
+    present: gate.present,
+    target: gate.target,
+    flow_per_notch: gate.flow_per_notch,
+    out_of_service: gate.out_of_service,
+  })
+
+  Given { limits: @limits, gates }
+}
+
+pub fn GivenGate.must_move(self) -> Bool { @target is some(target) and target != @present }
