@@ -1,7 +1,7 @@
 // Requests for the tests of several modules.
 import random
 import ./old_orders { Notch }
-import ./request { Gate, Given, Limit, Limits, Request }
+import ./request { Gate, Given, GivenGate, Limit, Limits, Request }
 
 // A dam whose gates are all in service, and pass 100 for each notch.
 pub fn dam(present: [Notch], target: [Notch], gap: Limit, flow: Limit) -> Request {
@@ -129,4 +129,25 @@ pub fn request_with_banks(seed: u64) -> Request {
   flow = notch * (1 + rng.below(11)) + [-1, 0, rng.below(notch + 1)][rng.below(3)]
   limits = Limits { neighbor_gap: gap + [0, 0, 9][rng.below(3)], flow_change: max(flow, least) }
   Request { limits, gates }
+}
+
+// One to five unlike gates with the notches 0 to 5 at most, which start within the neighbor gap.
+// Some have a target, are out of service or are too large to move.
+pub fn small_given(seed: u64) -> Given {
+  var rng = random.new(seed), gates = List<GivenGate>(), present = rng.below(6)
+  gap = [0, 1, 1, 1, 2, 2, 5][rng.below(7)]
+  for _ in 0..=rng.below(5) {
+    top_notch = if rng.below(3) == 0 { present + rng.below(6 - present) } else { 5 }
+    gates.push(GivenGate {
+      present,
+      target: if rng.below(6) == 0 { rng.below(top_notch + 1) } else { none },
+      flow_per_notch: [1, 2, 2, 3, 7][rng.below(5)],
+      out_of_service: rng.below(10) == 0,
+      top_notch,
+    })
+
+    present = (present + rng.below(2 * gap + 1) - gap).clamp(0, 5)
+  }
+
+  Given { limits: Limits { neighbor_gap: gap, flow_change: [3, 7, 12, 40][rng.below(4)] }, gates }
 }

@@ -1,0 +1,86 @@
+// Finds how far the gates can be set. A setting gives every gate a notch from 0 to its top, with
+// fixed gates at theirs and neighbors within the gap.
+import ./obstacle { GateNumber }
+import ./old_orders { Notch, max_notch }
+import ./request { Given, GivenGate, Limits }
+
+// Two settings, which have every gate as low and as high as any setting has it.
+pub data Bounds { least: List<Notch>, greatest: List<Notch> }
+
+// One gate is fixed too far above the most that another can be.
+pub data Conflict { high: GateNumber, fixed_at: Notch, low: GateNumber, at_most: Notch }
+
+pub Conflict is Shown {
+  fn text(self) -> LogLine {
+    (left, right) = (min(@high, @low), max(@high, @low))
+    "gates {left} and {right} would end further apart than neighbor_gap allows: gate {@high} is fixed at notch {@fixed_at}, and gate {@low} can't be above {@at_most}"
+  }
+}
+
+// Fails with a Conflict if there's no setting.
+pub fn bounds(given: Given) -> Bounds {
+  count = given.gates.size
+  for high in 0..count {
+    for low in 0..count {
+      (fixed_at, at_most) = (floor(given, high), ceiling(given, low))
+      if fixed_at - at_most > reach(given, high, low) {
+        fail Conflict { high: high + 1, fixed_at, low: low + 1, at_most }
+      }
+    }
+  }
+
+  Bounds {
+    least: List.filled_by(count, i => least_notch(given, i)),
+    greatest: List.filled_by(count, i => greatest_notch(given, i)),
+  }
+}
+
+fn least_notch(given: Given, i: Size) -> Notch {
+  require i < given.gates.size
+
+  var notch = floor(given, i)
+  for other in 0..given.gates.size {
+    notch = max(notch, floor(given, other) - reach(given, i, other))
+  }
+
+  notch
+}
+
+fn greatest_notch(given: Given, i: Size) -> Notch {
+  require i < given.gates.size
+
+  var notch = ceiling(given, i)
+  for other in 0..given.gates.size {
+    notch = min(notch, ceiling(given, other) + reach(given, i, other))
+  }
+
+  notch
+}
+
+// How low and how high a gate could be set if it had no neighbors.
+fn floor(given: Given, i: Size) -> Notch {
+  require i < given.gates.size
+
+  fixed_notch(given.gates[i], given.limits) else 0
+}
+
+fn ceiling(given: Given, i: Size) -> Notch {
+  require i < given.gates.size
+
+  fixed_notch(given.gates[i], given.limits) else given.gates[i].top_notch
+}
+
+// Returns none for a free gate.
+fn fixed_notch(gate: GivenGate, limits: Limits) -> Notch? {
+  if gate.target is some(target) { return target }
+  if gate.out_of_service or gate.flow_per_notch > limits.flow_change { return gate.present }
+  none
+}
+
+// How many notches apart two gates can be, by way of those between them. A gap that's wider than a
+// gate's whole travel allows nothing more, and could overflow.
+fn reach(given: Given, a: Size, b: Size) -> Int {
+  require a < given.gates.size and b < given.gates.size
+
+  min(given.limits.neighbor_gap, max_notch) * (a - b).abs()
+}
