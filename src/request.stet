@@ -103,4 +103,13 @@ pub fn Request.by_hand(self) -> Given {
   Given { limits: @limits, gates }
 }
 
+// The flow that the gates pass at these notches.
+pub fn Given.total(self, notches: [Notch]) -> Int {
+  require notches.size == @gates.size
+
+  var total = 0
+  for i, gate in @gates { total += gate.flow_per_notch * notches[i] }
+  total
+}
+
 pub fn GivenGate.must_move(self) -> Bool { @target is some(target) and target != @present }

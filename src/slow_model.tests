@@ -28,3 +28,57 @@ pub fn all_settings(given: Given) -> List<List<Int>> {
 
   starts
 }
+
+pub fn total(given: Given, notches: [Int]) -> Int {
+  var sum = 0
+  for i, notch in notches { sum += notch * given.gates[i].flow_per_notch }
+  sum
+}
+
+// `settings` are all that there are, and the release is within their totals.
+pub fn targets(given: Given, settings: [List<Int>], release: Int) -> List<Int> {
+  var notches = nearest(given, settings)
+  is_opening = total(given, notches) < release
+  while is_opening or total(given, notches) > release {
+    var best: Int? = none
+    for i in 0..notches.size {
+      next = stepped(given, notches, i, if is_opening { 1 } else { -1 })
+      if not is_setting(given, next) or (is_opening and total(given, next) > release) { continue }
+      if best is some(other) and not is_preferred(notches, i, other, is_opening) { continue }
+      best = i
+    }
+
+    notches = stepped(given, notches, best else break, if is_opening { 1 } else { -1 })
+  }
+
+  notches
+}
+
+// The setting that no other beats at any gate.
+fn nearest(given: Given, settings: [List<Int>]) -> List<Int> {
+  var kept = copy settings
+  for i, gate in given.gates {
+    distance = settings.map(setting => (setting[i] - gate.present).abs()).min()
+    kept.retain(setting => distance == (setting[i] - gate.present).abs())
+  }
+
+  [only] = kept else { panic("one setting is nearest") }
+  only
+}
+
+fn stepped(given: Given, notches: [Int], gate: Int, step: Int) -> List<Int> {
+  is_together = given.limits.neighbor_gap == 0
+  List.filled_by(notches.size, i => notches[i] + if i == gate or is_together { step } else { 0 })
+}
+
+fn is_preferred(notches: [Int], gate: Int, other: Int, is_opening: Bool) -> Bool {
+  middle = F64(notches.size - 1) / 2.0
+  (out, other_out) = ((F64(gate) - middle).abs(), (F64(other) - middle).abs())
+  if notches[gate] != notches[other] {
+    if is_opening { notches[gate] < notches[other] } else { notches[gate] > notches[other] }
+  } else if out != other_out {
+    if is_opening { out < other_out } else { out > other_out }
+  } else {
+    if is_opening { gate < other } else { gate > other }
+  }
+}

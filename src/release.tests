@@ -1,0 +1,65 @@
+import ./dams { given_dam, small_given }
+import ./settings { Conflict }
+import ./slow_model
+
+// A dam whose gates are all free, and pass 100 for each notch.
+fn free_dam(present: [Notch], gap: Limit) -> Given {
+  given_dam(present, List<Notch?>.filled(present.size, none), gap, 1000)
+}
+
+test "the lowest gate opens first, then the one nearest the middle, then the left" {
+  expect targets(free_dam([2, 2, 1], 2), 699) == [2, 2, 2]
+  expect targets(free_dam([0, 0, 0, 0], 2), 100) == [0, 1, 0, 0]
+  expect targets(free_dam([0, 0, 0, 0], 2), 300) == [1, 1, 1, 0]
+}
+
+test "the highest gate closes first, then the one furthest from the middle, then the right" {
+  expect targets(free_dam([2, 3, 2], 2), 699) == [2, 2, 2]
+  expect targets(free_dam([1, 1, 1, 1], 2), 300) == [1, 1, 1, 0]
+  expect targets(free_dam([1, 1, 1, 1], 2), 100) == [0, 1, 0, 0]
+}
+
+test "opening passes over a gate that's too large, but closing doesn't" {
+  var given = free_dam([0, 0], 3)
+  given.gates[0].flow_per_notch = 350
+  expect targets(given, 300) == [0, 3]
+  expect targets(given, 350) == [1, 0]
+
+  given.gates[0].present = 2
+  given.gates[1].present = 1
+  expect targets(given, 799) == [1, 1]
+}
+
+test "with a gap of 0, the gates take each notch together" {
+  expect targets(free_dam([2, 2, 2], 0), 1199) == [3, 3, 3]
+  expect targets(free_dam([2, 2, 2], 0), 899) == [2, 2, 2]
+  expect targets(free_dam([2, 2, 2], 0), 599) == [1, 1, 1]
+}
+
+test "the widest gap and the largest release overflow nothing" {
+  given = free_dam([0, 999, 0], Int.max_value())
+  expect targets(given, 299_700) == [999, 999, 999]
+  expect targets(given, 0) == [0, 0, 0]
+  expect targets(given, Int.max_value()) fails OutOfReach { least: 0, greatest: 299_700, .. }
+}
+
+test "every release gets the targets or the refusal that the slow model gives" (seed: u64) {
+  set_time_limit(120s)
+  given = small_given(seed)
+  listed = slow_model.all_settings(given)
+  totals = listed.map(setting => slow_model.total(given, setting))
+  (some(least), some(greatest)) = (totals.min(), totals.max()) else {
+    expect targets(given, 0) fails Conflict { .. }
+    return
+  }
+
+  for release in max(least - 1, 0)..=greatest + 1 {
+    if least <= release <= greatest {
+      expect targets(given, release).map(notch => Int(notch))
+        == slow_model.targets(given, listed, release)
+    } else {
+      refusal = OutOfReach { release, least, greatest }
+      expect targets(given, release) fails OutOfReach(found) and found == refusal
+    }
+  }
+}
