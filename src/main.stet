@@ -39,7 +39,7 @@ claim before io.write_stdout(_) {
 
 // Writes a staged order that takes a dam's gates from their present openings to their targets.
 data Options {
-  request: cli.File,  // a JSON file with the gates' openings and the dam's limits
+  request: cli.File,  // a JSON file with the gates' openings, the dam's limits and any release
   out: cli.File?,     // save the order to this file, instead of printing it
 }
 
@@ -81,10 +81,10 @@ fn run(options: Options) {
     }
   }
 
-  asked = targets.settle(given)
+  asked = targets.settle(given) catch e { fail no_order("{e}") }
   order = checked_order(asked) catch e {
     fail match e {
-      Obstacle(found) => Failure { trouble: :no_order, message: "no order: {found}" }
+      Obstacle(found) => no_order("{found}")
       BadOrder(bad) => failed_check("the old replay stopped at line {bad.line}: {bad.reason}")
       Breach(breach) => failed_check(breach.message)
     }
@@ -93,6 +93,12 @@ fn run(options: Options) {
   write_order(options, order) catch io.Error(error) {
     fail Failure { trouble: :not_written, message: "can't write the order: {error}" }
   }
+
+  if targets.summary(given, asked) is some(line) { io.print_error(line) }
+}
+
+fn no_order(reason: Str) -> Failure {
+  Failure { trouble: :no_order, message: "no order: {reason}" }
 }
 
 fn failed_check(reason: Str) -> Failure {

@@ -6,6 +6,7 @@ import server/scenarios {
 import ./old_orders { Notch }
 
 const flood: Str = embed "../examples/flood.json"
+const sample_release: Str = embed "../examples/release.json"
 const earlier_order = "an earlier order\n"
 const flood_order = """
   SPILLWAY 05
@@ -24,7 +25,12 @@ fn with_tool(scene: fn()) {
   scenarios.run(
     main,
     autostart: false,
-    files: [("flood.json", flood), ("gentle.json", gentle), ("order", earlier_order)],
+    files: [
+      ("flood.json", flood),
+      ("gentle.json", gentle),
+      ("release.json", sample_release),
+      ("order", earlier_order),
+    ],
     scene,
   )
 }
@@ -131,6 +137,155 @@ test "two runs that save to one file leave one whole order" with scenarios {
   with_tool(() => check_concurrent("flood.json --out order", "gentle.json --out order"))
 }
 
+test "the targets for a release are told once its order is printed or saved" with scenarios {
+  order = "SPILLWAY 05\nFROM 000 000 000 000 000\n"
+    + "00001 +2 XXXX.\n00002 +2 .XX.X\n00003 +1 X..XX\nEND 00003\n"
+  stderr = "release 1700 of 1750, targets 3 4 4 3 3\n"
+  with_tool(() => {
+    expect run_command("release.json") == CommandResult { stdout: order, stderr }
+    expect run_command("release.json --out order") == CommandResult { stderr }
+    expect read_file("order") == order
+    expect run_command("release.json --out missing/order")
+      == refused(3, `can't write the order: "missing/order": no such file or folder`)
+  })
+}
+
+// A gate that passes 100 for each notch, with any other fields.
+fn gate(present: Int, others: Str = "") -> Text {
+  `{"present": ` + "{present}, {others}" + `"flow_per_notch": 100}`
+}
+
+const jammed = `"out_of_service": true, `
+
+fn run_release(gap: Int, flow: Int, release: Int, gates: List<Text>) -> CommandResult {
+  limits = `{"neighbor_gap": ` + "{gap}, \"flow_change\": {flow}}"
+  write_file(
+    "r.json",
+    `{"limits": ` + "{limits}, \"release\": {release}, \"gates\": [{gates.join(", ")}]}",
+  )
+  run_command("r.json")
+}
+
+fn released(summary: Str, lines: List<Text>) -> CommandResult {
+  CommandResult { stdout: lines.join("\n") + "\n", stderr: "{summary}\n" }
+}
+
+test "a release ramps around a jammed bay" with scenarios {
+  gates = [gate(0), gate(0), gate(0, jammed)] + List.filled(4, gate(0))
+  with_tool(() => {
+    expect run_release(2, 1500, 2400, gates)
+      == released("release 2400 of 2400, targets 4 2 0 2 4 6 6", [
+        "SPILLWAY 07",
+        "FROM 000 000 000 000 000 000 000",
+        "00001 +2 X...XXX",
+        "00002 +2 ...XXXX",
+        "00003 +2 XX...XX",
+        "END 00003",
+      ])
+  })
+}
+
+test "a lower release closes gates from the banks inward" with scenarios {
+  with_tool(() => {
+    expect run_release(2, 600, 2150, List.filled(6, gate(5)))
+      == released("release 2100 of 2150, targets 3 4 4 4 3 3", [
+        "SPILLWAY 06",
+        "FROM 005 005 005 005 005 005",
+        "00001 -1 X.X.XX",
+        "00002 -1 XX.XXX",
+        "END 00002",
+      ])
+  })
+}
+
+test "a release is made up by the gates that are small enough, and below their tops"
+    with scenarios {
+  gates = [
+    gate(2),
+    gate(2).replace("100", "350"),
+    gate(2, `"top_notch": 3, `),
+    gate(2).replace("100", "900"),
+  ]
+  with_tool(() => {
+    expect run_release(2, 800, 3240, gates) == released("release 3200 of 3240, targets 4 2 3 2", [
+      "SPILLWAY 04",
+      "FROM 002 002 002 002",
+      "00001 +1 X...",
+      "00002 +1 X.X.",
+      "END 00002",
+    ])
+  })
+}
+
+test "the other gates make up for one that's given a target" with scenarios {
+  gates = [gate(4, `"target": 0, `)] + List.filled(5, gate(4))
+  with_tool(() => {
+    expect run_release(3, 400, 2400, gates)
+      == released("release 2400 of 2400, targets 0 3 6 5 5 5", [
+        "SPILLWAY 06",
+        "FROM 004 004 004 004 004 004",
+        "00001 +1 ..XX..",
+        "00002 -1 XX....",
+        "00003 +1 ..X.XX",
+        "00004 -3 X.....",
+        "END 00004",
+      ])
+  })
+}
+
+test "with a gap of 0, a release moves all gates together" with scenarios {
+  with_tool(() => {
+    expect run_release(0, 800, 1990, List.filled(4, gate(1)))
+      == released("release 1600 of 1990, targets 4 4 4 4", [
+        "SPILLWAY 04",
+        "FROM 001 001 001 001",
+        "00001 +1 XXXX",
+        "00002 +2 XXXX",
+        "END 00002",
+      ])
+  })
+}
+
+test "a release that's out of reach is refused, with the least and greatest totals" with scenarios {
+  release = each(699, 1101)
+  with_tool(() => {
+    expect run_release(1, 500, release, [gate(3), gate(3, jammed), gate(3)]) == refused(
+      1,
+      "no order: a release of {release} is out of reach: the gates can be set to pass 700 to 1100",
+    )
+  })
+}
+
+test "if there's no setting, two gates that conflict are named" with scenarios {
+  with_tool(() => {
+    expect run_release(1, 500, 0, [gate(3, `"top_notch": 4, `), gate(3), gate(3, `"target": 7, `)])
+      == refused(
+        1,
+        "no order: gates 1 and 3 would end further apart than neighbor_gap allows: "
+          + "gate 3 is fixed at notch 7, and gate 1 can't be above 4",
+      )
+  })
+}
+
+test "an obstacle comes first if it's in the present notches or a given target" with scenarios {
+  together =
+    "neighbor_gap is 0, so all gates move together, and one notch of all exceeds flow_change"
+  with_tool(() => {
+    expect run_release(1, 500, 9999, [gate(0, jammed), gate(2, jammed)])
+      == refused(1, "no order: gates 1 and 2 are already further apart than neighbor_gap")
+    expect run_release(1, 500, 9999, [gate(0, jammed), gate(0, jammed + `"target": 5, `)])
+      == refused(1, "no order: gate 2 is out of service, but its target isn't its present notch")
+    expect run_release(0, 199, 9999, [gate(0), gate(0, `"target": 5, `)])
+      == refused(1, "no order: {together}")
+
+    // Here it's the release that would move the gates.
+    expect run_release(0, 199, 999_999, [gate(0), gate(0)]).stderr.contains("0 to 199800")
+    expect run_release(0, 199, 200, [gate(0), gate(0)]) == refused(1, "no order: {together}")
+    expect run_release(0, 199, 199, [gate(0), gate(0)])
+      == released("release 0 of 199, targets 0 0", ["SPILLWAY 02", "FROM 000 000", "END 00000"])
+  })
+}
+
 // A replay that disagrees with the planner, as it would if either had a bug.
 type FaultyReplay = refuses | stops_short | turns_back
 
@@ -163,9 +318,9 @@ test "an order that fails its check isn't written" with scenarios {
 
   with OldOrders = replay {
     with_tool(() => {
-      for out in ["", "--out order"] {
-        expect run_command("flood.json {out}")
-          == refused(4, "the planned order failed its check: {reason}")
+      write_file("both.json", flood.replace(`"gates"`, `"release": 1900, "gates"`))
+      for args in ["flood.json", "flood.json --out order", "both.json", "both.json --out order"] {
+        expect run_command(args) == refused(4, "the planned order failed its check: {reason}")
       }
 
       expect read_file("order") == earlier_order

@@ -30,7 +30,11 @@ pub fn Request.present(self) -> List<Notch> { @gates.map(gate => gate.present) }
 pub fn Request.target(self) -> List<Notch> { @gates.map(gate => gate.target) }
 
 // A request as the dispatcher gave it.
-pub data Given { limits: Limits, gates: GivenGates }
+pub data Given {
+  limits: Limits,
+  release: Limit? = none,  // the total flow wanted, from which missing targets are worked out
+  gates: GivenGates,
+}
 
 pub type GivenGates = List<GivenGate> where 1 <= it.size <= max_gates, "must have 1 to 64 gates"
 
@@ -56,7 +60,7 @@ pub MissingTarget is Shown {
 }
 
 pub spec fn is_complete(given: Given) -> Bool {
-  every gate in given.gates { gate.target is not none }
+  given.release is not none or every gate in given.gates { gate.target is not none }
 }
 
 // Reading is strict, or a misspelled "out_of_service" would leave its gate free to move.
@@ -71,7 +75,7 @@ pub fn parse(source: [u8]) -> Given {
   }
 
   given = json.decode_strict<Given>(source)
-  if given.gates.find_where(gate => gate.target is none) is some(index) {
+  if given.release is none and given.gates.find_where(gate => gate.target is none) is some(index) {
     fail MissingTarget { index }
   }
 

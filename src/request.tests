@@ -49,6 +49,13 @@ test "a present or target may be at the top notch, and not above it" {
   expect refusal("100", `100, "top_notch": null`) == `"gates[0].top_notch": is null`
 }
 
+test "a release is a whole number from 0" {
+  expect refusal(`"gates"`, `"release": 0, "gates"`) == "accepted"
+  expect refusal(`"gates"`, `"release": -1, "gates"`) == `"release": must be at least 0`
+  expect refusal(`"gates"`, `"release": 0.5, "gates"`) == `"release": must be a whole number`
+  expect refusal(`"gates"`, `"release": null, "gates"`) == `"release": is null`
+}
+
 test "a misspelled mark is refused, and not ignored" {
   expect refusal("out_of_service", "out_of_servise").contains("out_of_servise isn't allowed here")
 }

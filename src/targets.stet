@@ -1,10 +1,24 @@
 // Settles every gate's target, for the planner.
+import ./obstacle
+import ./release
 import ./request { Given, Request }
 import ./target_rules
 
+// Fails with an Obstacle, a Conflict or OutOfReach, in that order.
 pub fn settle(given: Given) -> Request {
   proved require request.is_complete(given)
-  claim target_rules.answers(given, result)
+  claim if succeeds { target_rules.answers(given, result) }
 
+  if obstacle.find_in_given(given) is some(found) { fail found }
+  if given.release is some(wanted) { return given.with_targets(release.targets(given, wanted)) }
   given.with_targets(given.gates.map(gate => gate.target else panic("it has every target")))
+}
+
+// Tells the dispatcher what was worked out. Returns none if there was no release.
+pub fn summary(given: Given, asked: Request) -> Text? {
+  require asked.gates.size == given.gates.size
+
+  wanted = try given.release
+  notches = asked.gates.map(gate => "{gate.target}").join(" ")
+  "release {given.total(asked.target())} of {wanted}, targets {notches}"
 }
