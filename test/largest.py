@@ -12,16 +12,21 @@ import time
 GATES, TOP = 64, 999
 
 
+def run(request):
+    with open("request.json", "w") as file:
+        json.dump(request, file)
+    return subprocess.run(
+        [os.environ["PROGRAM"], "request.json"], text=True, capture_output=True, check=True
+    )
+
+
 def check(name, present, target, flows, gap, flow_limit):
     gates = [
         {"present": p, "target": t, "flow_per_notch": f, "out_of_service": p == t}
         for p, t, f in zip(present, target, flows)
     ]
-    with open("request.json", "w") as file:
-        json.dump({"limits": {"neighbor_gap": gap, "flow_change": flow_limit}, "gates": gates}, file)
-
     started = time.monotonic()
-    order = subprocess.check_output([os.environ["PROGRAM"], "request.json"], text=True)
+    order = run({"limits": {"neighbor_gap": gap, "flow_change": flow_limit}, "gates": gates}).stdout
     seconds = time.monotonic() - started
 
     header, start, *records, end = order.splitlines()
@@ -42,6 +47,29 @@ def check(name, present, target, flows, gap, flow_limit):
     return len(records)
 
 
+def check_release(name, gates, gap, flow_limit, release):
+    """Checks the rules for a release, and that its targets get the same order by hand."""
+    limits = {"neighbor_gap": gap, "flow_change": flow_limit}
+    started = time.monotonic()
+    answer = run({"limits": limits, "release": release, "gates": gates})
+    seconds = time.monotonic() - started
+
+    totals, listed = answer.stderr.split(", targets ")
+    targets = [int(word) for word in listed.split()]
+    flows = [gate["flow_per_notch"] for gate in gates]
+    total = sum(flow * target for flow, target in zip(flows, targets))
+    assert totals == f"release {total} of {release}" and len(targets) == GATES, name
+    assert 0 <= release - total < (max(flows) if gap > 0 else sum(flows)), name
+
+    by_hand = [{"target": target, **gate} for gate, target in zip(gates, targets)]
+    assert run({"limits": limits, "gates": by_hand}).stdout == answer.stdout, name
+    print(f"{name}: {total} of {release} in {seconds:.1f} s")
+
+
+def dam(present, flows):
+    return [{"present": p, "flow_per_notch": f} for p, f in zip(present, flows)]
+
+
 def main():
     rng = random.Random(1)
     shut, full, huge = [0] * GATES, [TOP] * GATES, [1_000_000] * GATES
@@ -56,6 +84,15 @@ def main():
     check("mixed gates", full, shut, mixed, 1, 1_000_000)
     check("a slope reversed", slope, slope[::-1], huge, 15, 1_999_999)
     check("scattered, with some out of service", slope, scattered, mixed, TOP, 5_000_000)
+
+    check_release("the greatest release", dam(shut, huge), 1, 1_000_000, TOP * sum(huge))
+    check_release("nearly no release", dam(full, mixed), 2**63 - 1, 2**63 - 1, 12_345_678)
+    check_release("a release with no gap", dam(shut, mixed), 0, sum(mixed), TOP * sum(mixed) - 1)
+    hindered = dam(slope, mixed)
+    hindered[5]["out_of_service"] = True
+    hindered[30]["target"] = 400
+    hindered[50]["top_notch"] = 750
+    check_release("a release around obstacles", hindered, 20, 5_000_000, 480 * sum(mixed))
 
 
 main()

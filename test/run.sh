@@ -39,3 +39,11 @@ ln -s possible.json link
 expect_exit 2 "$PROGRAM" possible.json --out link
 expect_exit 2 "$PROGRAM" missing.json
 expect_exit 3 "$PROGRAM" possible.json --out missing/order
+
+# The order was written, so the exit code is 0 even if its targets can't be reported.
+sed 's/"target": 4, //g; s/"gates"/"release": 850, "gates"/' possible.json > release.json
+expect_exit 0 "$PROGRAM" release.json
+diff expected out
+echo 'release 800 of 850, targets 4 4' | diff - err
+"$PROGRAM" release.json > out 2> /dev/full
+diff expected out
