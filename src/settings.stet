@@ -1,8 +1,11 @@
 // Finds how far the gates can be set. A setting gives every gate a notch from 0 to its top, with
 // fixed gates at theirs and neighbors within the gap.
+part proofs/settings
+
 import ./obstacle { GateNumber }
 import ./old_orders { Notch, max_notch }
 import ./request { Given, GivenGate, Limits }
+import ./target_rules { is_setting, keeps_gap, may_end_at }
 
 // Two settings, which have every gate as low and as high as any setting has it.
 pub data Bounds { least: List<Notch>, greatest: List<Notch> }
@@ -17,11 +20,51 @@ pub Conflict is Shown {
   }
 }
 
+pub spec fn are_bounds(given: Given, bounds: Bounds) -> Bool {
+  is_setting(given, bounds.least)
+    and is_setting(given, bounds.greatest)
+    and every notches: List<Notch> {
+      if is_setting(given, notches) { is_within(notches, bounds) }
+    }
+}
+
+pub spec fn is_within(notches: [Notch], bounds: Bounds) -> Bool {
+  bounds.least.size == notches.size
+    and bounds.greatest.size == notches.size
+    and every i in 0..notches.size { bounds.least[i] <= notches[i] <= bounds.greatest[i] }
+}
+
+// What the conflict's message says is so, of the gates that it names.
+spec fn is_true_of(given: Given, conflict: Conflict) -> Bool {
+  Conflict { high, fixed_at, low, at_most } = conflict
+  high <= given.gates.size
+    and low <= given.gates.size
+    and fixed_at - at_most > given.limits.neighbor_gap * (high - low).abs()
+    and every notch: Notch {
+      (notch == fixed_at or not may_end_at(given.gates[high - 1], given.limits, notch))
+        and (notch <= at_most or not may_end_at(given.gates[low - 1], given.limits, notch))
+    }
+}
+
 // Fails with a Conflict if there's no setting.
 pub fn bounds(given: Given) -> Bounds {
+  claim if succeeds { are_bounds(given, result) }
+  claim if fails Conflict(found) { is_true_of(given, found) }
+  claim every notches: List<Notch> {
+    if is_setting(given, notches) { succeeds }
+  } by {
+    stays_within_reach(given, notches)
+  }
+
   count = given.gates.size
   for high in 0..count {
+    invariant every a in 0..high {
+      every b in 0..count { are_compatible(given, a, b) }
+    }
+
     for low in 0..count {
+      invariant every b in 0..low { are_compatible(given, high, b) }
+
       (fixed_at, at_most) = (floor(given, high), ceiling(given, low))
       if fixed_at - at_most > reach(given, high, low) {
         fail Conflict { high: high + 1, fixed_at, low: low + 1, at_most }
@@ -29,14 +72,22 @@ pub fn bounds(given: Given) -> Bounds {
     }
   }
 
-  Bounds {
-    least: List.filled_by(count, i => least_notch(given, i)),
-    greatest: List.filled_by(count, i => greatest_notch(given, i)),
+  least = List.filled_by(count, i => least_notch(given, i))
+  greatest = List.filled_by(count, i => greatest_notch(given, i))
+  proof least_is_setting(given, least)
+  proof greatest_is_setting(given, greatest)
+  prove every notches: List<Notch> {
+    if is_setting(given, notches) { is_within(notches, Bounds { least, greatest }) }
+  } by {
+    stays_within_reach(given, notches)
   }
+
+  Bounds { least, greatest }
 }
 
 fn least_notch(given: Given, i: Size) -> Notch {
   require i < given.gates.size
+  claim is_least(given, i, result)
 
   var notch = floor(given, i)
   for other in 0..given.gates.size {
@@ -48,6 +99,7 @@ fn least_notch(given: Given, i: Size) -> Notch {
 
 fn greatest_notch(given: Given, i: Size) -> Notch {
   require i < given.gates.size
+  claim is_greatest(given, i, result)
 
   var notch = ceiling(given, i)
   for other in 0..given.gates.size {

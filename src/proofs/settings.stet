@@ -1,0 +1,78 @@
+// Why the ramps from each gate's floor and ceiling give the least and the greatest setting.
+part of settings
+
+spec fn are_compatible(given: Given, high: Int, low: Int) -> Bool {
+  0 <= high < given.gates.size
+    and 0 <= low < given.gates.size
+    and floor(given, high) - ceiling(given, low) <= reach(given, high, low)
+}
+
+spec fn has_no_conflict(given: Given) -> Bool {
+  every high in 0..given.gates.size {
+    every low in 0..given.gates.size { are_compatible(given, high, low) }
+  }
+}
+
+// The notch is on the highest of the ramps that go down from the floors.
+spec fn is_least(given: Given, i: Int, notch: Int) -> Bool {
+  0 <= i < given.gates.size
+    and (every j in 0..given.gates.size { notch >= floor(given, j) - reach(given, i, j) })
+    and any j in 0..given.gates.size { notch == floor(given, j) - reach(given, i, j) }
+}
+
+spec fn is_greatest(given: Given, i: Int, notch: Int) -> Bool {
+  0 <= i < given.gates.size
+    and (every j in 0..given.gates.size { notch <= ceiling(given, j) + reach(given, i, j) })
+    and any j in 0..given.gates.size { notch == ceiling(given, j) + reach(given, i, j) }
+}
+
+proof fn least_is_setting(given: Given, least: [Notch]) {
+  require has_no_conflict(given) and least.size == given.gates.size
+  require every i in 0..least.size { is_least(given, i, least[i]) }
+  claim is_setting(given, least)
+
+  prove every i in 0..least.size { floor(given, i) <= least[i] <= ceiling(given, i) }
+  prove every i in 1..least.size {
+    (least[i] - least[i - 1]).abs() <= given.limits.neighbor_gap
+  } by {
+    neighbors_reach_alike(given, i)
+  }
+}
+
+proof fn greatest_is_setting(given: Given, greatest: [Notch]) {
+  require has_no_conflict(given) and greatest.size == given.gates.size
+  require every i in 0..greatest.size { is_greatest(given, i, greatest[i]) }
+  claim is_setting(given, greatest)
+
+  prove every i in 0..greatest.size { floor(given, i) <= greatest[i] <= ceiling(given, i) }
+  prove every i in 1..greatest.size {
+    (greatest[i] - greatest[i - 1]).abs() <= given.limits.neighbor_gap
+  } by {
+    neighbors_reach_alike(given, i)
+  }
+}
+
+proof fn neighbors_reach_alike(given: Given, i: Int) {
+  require 1 <= i < given.gates.size
+  claim every j in 0..given.gates.size {
+    (reach(given, i, j) - reach(given, i - 1, j)).abs() <= given.limits.neighbor_gap
+  }
+}
+
+proof fn stays_within_reach(given: Given, notches: [Notch]) {
+  require is_setting(given, notches)
+  claim every i in 0..notches.size { floor(given, i) <= notches[i] <= ceiling(given, i) }
+  claim every a in 0..notches.size {
+    every b in 0..notches.size { (notches[a] - notches[b]).abs() <= reach(given, a, b) }
+  } by {
+    gaps_add_up(notches, min(given.limits.neighbor_gap, max_notch), min(a, b), max(a, b))
+  }
+}
+
+proof fn gaps_add_up(notches: [Notch], gap: Int, left: Int, right: Int) {
+  require keeps_gap(notches, gap) and 0 <= left <= right < notches.size
+  claim (notches[right] - notches[left]).abs() <= gap * (right - left)
+  decreases right
+
+  if left < right { gaps_add_up(notches, gap, left, right - 1) }
+}
