@@ -1,7 +1,10 @@
 // Works out every gate's target from a total release.
+part proofs/release
+
 import ./old_orders { Notch }
 import ./request { Given, Limit }
-import ./settings { Bounds }
+import ./settings { Bounds, are_bounds, is_within }
+import ./target_rules { is_setting, keeps_gap }
 
 // The release is below every setting's total, or above them all.
 pub data OutOfReach { release: Limit, least: Int, greatest: Int }
@@ -12,29 +15,74 @@ pub OutOfReach is Shown {
   }
 }
 
+// The refusal's totals are those of two settings, and every other setting's is between them.
+spec fn is_true_of(given: Given, refusal: OutOfReach) -> Bool {
+  (any notches: List<Notch> {
+    is_setting(given, notches) and target_rules.total(given, notches) == refusal.least
+  })
+    and (any notches: List<Notch> {
+      is_setting(given, notches) and target_rules.total(given, notches) == refusal.greatest
+    })
+    and every notches: List<Notch> {
+      if is_setting(given, notches) {
+        refusal.least <= target_rules.total(given, notches) <= refusal.greatest
+      }
+    }
+}
+
 // Fails with a Conflict if there's no setting, or with OutOfReach.
 pub fn targets(given: Given, release: Limit) -> List<Notch> {
+  proved require keeps_gap(target_rules.present(given), given.limits.neighbor_gap)
+  claim never panics
+  claim terminates
+  claim if succeeds { target_rules.meets_release(given, release, result) }
+  claim fails == target_rules.is_out_of_reach(given, release)
+  claim if fails OutOfReach(refusal) { is_true_of(given, refusal) }
+
   bounds = settings.bounds(given)
+  proof totals_are_within(given, bounds)
   (least, greatest) = (given.total(bounds.least), given.total(bounds.greatest))
   if not (least <= release <= greatest) { fail OutOfReach { release, least, greatest } }
-  if given.limits.neighbor_gap == 0 { return level_targets(given, release) }
+  if given.limits.neighbor_gap == 0 { return level_targets(given, bounds, release) }
 
   start = nearest_setting(given, bounds)
-  if given.total(start) <= release {
+  found = if given.total(start) <= release {
     opened(given, bounds, start, release)
   } else {
     closed(given, bounds, start, release)
   }
+
+  proof goes_one_way_from(given, release, start, found)
+  found
 }
 
 // Gates that take each notch together stop at the highest that doesn't pass the release, whether
 // they open or close to it.
-fn level_targets(given: Given, release: Limit) -> List<Notch> {
+fn level_targets(given: Given, bounds: Bounds, release: Limit) -> List<Notch> {
+  proved require are_bounds(given, bounds) and given.limits.neighbor_gap == 0
+  proved require keeps_gap(target_rules.present(given), 0)
+  proved require target_rules.total(given, bounds.least)
+    <= release
+    <= target_rules.total(given, bounds.greatest)
+  claim target_rules.meets_release(given, release, result)
+
+  proof level_total(given, bounds.least)
+  proof level_total(given, bounds.greatest)
+  proof level_total(given, target_rules.present(given))
   notch = release / given.gates.sum(gate => gate.flow_per_notch)
-  List.filled(given.gates.size, Notch(notch))
+  prove bounds.least[0] <= notch <= bounds.greatest[0]
+  level = List.filled(given.gates.size, Notch(notch))
+  proof level_total(given, level)
+  level
 }
 
 fn nearest_setting(given: Given, bounds: Bounds) -> List<Notch> {
+  proved require are_bounds(given, bounds)
+  proved require keeps_gap(target_rules.present(given), given.limits.neighbor_gap)
+  claim is_setting(given, result)
+  claim target_rules.moves_by_hand(given) or result == target_rules.present(given)
+
+  prove target_rules.moves_by_hand(given) or is_setting(given, target_rules.present(given))
   List.filled_by(
     given.gates.size,
     i => given.gates[i].present.clamp(bounds.least[i], bounds.greatest[i]),
@@ -42,22 +90,57 @@ fn nearest_setting(given: Given, bounds: Bounds) -> List<Notch> {
 }
 
 fn opened(given: Given, bounds: Bounds, start: [Notch], release: Limit) -> List<Notch> {
+  proved require are_bounds(given, bounds)
+    and is_setting(given, start)
+    and given.limits.neighbor_gap > 0
+  proved require target_rules.total(given, start)
+    <= release
+    <= target_rules.total(given, bounds.greatest)
+  claim is_setting(given, result) and is_at_most(start, result)
+  claim target_rules.is_close_below(given, release, target_rules.total(given, result))
+  claim release > target_rules.total(given, start) or result == start
+
   var notches = copy start, total = given.total(start)
   loop {
+    decreases release - total
+    invariant is_setting(given, notches) and is_at_most(start, notches)
+    invariant total == target_rules.total(given, notches) and total <= release
+    invariant release > target_rules.total(given, start) or notches == start
+
+    proof some_gate_can_step(given, bounds, notches, 1)
     fitting = movable(given, bounds, notches, 1)
       .filter(i => given.gates[i].flow_per_notch <= release - total)
     gate = fitting.min_by(i => rank(notches, i)) else return notches
+    spec before = notches
     notches[gate] += 1
+    proof step_gives_setting(given, bounds, before, gate, 1, notches)
     total += given.gates[gate].flow_per_notch
   }
 }
 
 fn closed(given: Given, bounds: Bounds, start: [Notch], release: Limit) -> List<Notch> {
+  proved require are_bounds(given, bounds)
+    and is_setting(given, start)
+    and given.limits.neighbor_gap > 0
+  proved require target_rules.total(given, bounds.least)
+    <= release
+    < target_rules.total(given, start)
+  claim is_setting(given, result) and is_at_most(result, start)
+  claim target_rules.is_close_below(given, release, target_rules.total(given, result))
+
   var notches = copy start, total = given.total(start)
   while total > release {
+    decreases total
+    invariant is_setting(given, notches) and is_at_most(notches, start)
+    invariant total == target_rules.total(given, notches)
+    invariant any gate in given.gates { release - total < gate.flow_per_notch }
+
+    proof some_gate_can_step(given, bounds, notches, -1)
     gate = movable(given, bounds, notches, -1).max_by(i => rank(notches, i))
       else panic("only the least setting has no gate to close")
+    spec before = notches
     notches[gate] -= 1
+    proof step_gives_setting(given, bounds, before, gate, -1, notches)
     total -= given.gates[gate].flow_per_notch
   }
 
@@ -66,9 +149,20 @@ fn closed(given: Given, bounds: Bounds, start: [Notch], release: Limit) -> List<
 
 // The gates that could take a step of 1 or -1 alone, and still give a setting.
 fn movable(given: Given, bounds: Bounds, notches: [Notch], step: Int) -> List<Size> {
+  proved require is_within(notches, bounds) and (step == 1 or step == -1)
+  claim every i in result { can_step(given, bounds, notches, i, step) }
+  claim every i in 0..notches.size {
+    result.has(i) or not can_step(given, bounds, notches, i, step)
+  }
+
   gap = given.limits.neighbor_gap
   var found = List<Size>()
   for i, notch in notches {
+    invariant every j in found { can_step(given, bounds, notches, j, step) }
+    invariant every j in 0..i {
+      found.has(j) or not can_step(given, bounds, notches, j, step)
+    }
+
     next = notch + step
     if next < bounds.least[i] or next > bounds.greatest[i] { continue }
     if notches.get(i - 1) is some(left) and (next - left).abs() > gap { continue }
@@ -82,5 +176,7 @@ fn movable(given: Given, bounds: Bounds, notches: [Notch], step: Int) -> List<Si
 // The lowest rank opens first, and the highest closes first. Gates are ranked by their notch, then
 // by how far they are from the middle of the dam, and then from left to right.
 fn rank(notches: [Notch], i: Size) -> (Int, Int, Int) {
+  require i < notches.size
+
   (notches[i], (2 * i + 1 - notches.size).abs(), i)
 }

@@ -1,6 +1,7 @@
 // What a dispatcher asks for: each gate's present and target notch, and the dam's limits.
 import json { Json }
 import ./old_orders { Notch, max_gates, max_notch }
+import ./target_rules
 
 // Flows are in cubic meters a second. The most for one notch is about ten times the Yangtze's
 // greatest flood, and keeps every total within an Int.
@@ -110,6 +111,7 @@ pub fn Request.by_hand(self) -> Given {
 // The flow that the gates pass at these notches.
 pub fn Given.total(self, notches: [Notch]) -> Int {
   require notches.size == @gates.size
+  claim result == target_rules.total(self, notches)
 
   var total = 0
   for i, gate in @gates { total += gate.flow_per_notch * notches[i] }

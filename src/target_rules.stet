@@ -33,3 +33,49 @@ pub spec fn may_end_at(gate: GivenGate, limits: Limits, notch: Int) -> Bool {
 pub spec fn keeps_gap(notches: [Notch], gap: Int) -> Bool {
   every i in 1..notches.size { (notches[i] - notches[i - 1]).abs() <= gap }
 }
+
+pub spec fn total(given: Given, notches: [Notch]) -> Int {
+  range_list(0, given.gates.size).sum(i => given.gates[i].flow_per_notch * (notches.get(i) else 0))
+}
+
+pub spec fn meets_release(given: Given, release: Int, targets: [Notch]) -> Bool {
+  is_setting(given, targets)
+    and is_close_below(given, release, total(given, targets))
+    and goes_one_way(given, release, targets)
+}
+
+// Rule 10 in NOTES.md.
+pub spec fn is_close_below(given: Given, release: Int, flow: Int) -> Bool {
+  flow <= release
+    and if given.limits.neighbor_gap == 0 {
+      release - flow < given.gates.sum(gate => gate.flow_per_notch)
+    } else {
+      any gate in given.gates { release - flow < gate.flow_per_notch }
+    }
+}
+
+// Rule 12. Asking for the present flow neither closes a gate nor opens one.
+pub spec fn goes_one_way(given: Given, release: Int, targets: [Notch]) -> Bool {
+  present_flow = total(given, present(given))
+  moves_by_hand(given)
+    or (targets.size == given.gates.size and every i, gate in given.gates {
+      (release < present_flow or targets[i] >= gate.present)
+        and (release > present_flow or targets[i] <= gate.present)
+    })
+}
+
+pub spec fn present(given: Given) -> [Notch] { given.gates.map(gate => Notch(gate.present)) }
+
+pub spec fn moves_by_hand(given: Given) -> Bool {
+  any gate in given.gates { gate.target is some(target) and target != gate.present }
+}
+
+// There's no setting, or the release is below every setting's total, or above them all.
+pub spec fn is_out_of_reach(given: Given, release: Int) -> Bool {
+  (every notches: List<Notch> {
+    not is_setting(given, notches) or release < total(given, notches)
+  })
+    or every notches: List<Notch> {
+      not is_setting(given, notches) or release > total(given, notches)
+    }
+}
