@@ -37,6 +37,9 @@ claim before io.write_stdout(_) {
   any cli.read<Options> returned options { options.out is none }
 }
 
+// **Targets are only reported for an order that was written.**
+claim before io.print_error(_) { io.save returned _ or io.write_stdout returned _ }
+
 // Writes a staged order that takes a dam's gates from their present openings to their targets.
 data Options {
   request: cli.File,  // a JSON file with the gates' openings, the dam's limits and any release
@@ -82,6 +85,7 @@ fn run(options: Options) {
   }
 
   asked = targets.settle(given) catch e { fail no_order("{e}") }
+  proof targets.any_answer_will_do(given, asked)
   order = checked_order(asked) catch e {
     fail match e {
       Obstacle(found) => no_order("{found}")

@@ -44,8 +44,8 @@ spec fn is_out_file(path: Path) -> Bool {
 }
 
 spec fn has_no_order() -> Bool {
-  any targets.settle(given) returned asked {
-    is_answer(given, asked) and every stages: List<Stage> { not rules.keeps_limits(asked, stages) }
+  any request.parse(source) returned given {
+    is_request_file(source) and target_rules.has_no_order(given)
   }
 }
 

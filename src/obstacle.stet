@@ -79,7 +79,13 @@ pub fn find(request: Request) -> Obstacle? {
   claim (result is none) == is_clear(request)
   claim if result is some(found) { is_true_of(request.by_hand(), found) }
 
-  find_in_given(request.by_hand())
+  given = request.by_hand()
+  proof level_gates_move_together(request.gates)
+  prove given.gates.map(gate => gate.flow_per_notch)
+    == request.gates.map(gate => gate.flow_per_notch)
+  prove given.gates.sum(gate => gate.flow_per_notch)
+    == request.gates.sum(gate => gate.flow_per_notch)
+  find_in_given(given)
 }
 
 // Finds an obstacle in the present notches or the given targets, which no choice of the other
@@ -112,6 +118,24 @@ pub fn find_in_given(given: Given) -> Obstacle? {
   }
 
   none
+}
+
+// Gates that are level at the start and at the end either all move, or none does.
+pub proof fn level_gates_move_together(gates: [Gate]) {
+  claim if every i in 1..gates.size {
+    gates[i - 1].present == gates[i].present and gates[i - 1].target == gates[i].target
+  } {
+    flow_of_moving(gates)
+      == if gates.any(gate => gate.target != gate.present) {
+        gates.sum(gate => gate.flow_per_notch)
+      } else {
+        0
+      }
+  } by {
+    prove every gate in gates {
+      gate.present == gates[0].present and gate.target == gates[0].target
+    }
+  }
 }
 
 // **An obstacle rules out every order,** even one that moves gates away from their targets.

@@ -17,6 +17,7 @@ pub fn stages(request: Request) -> List<Stage> {
     rules.is_safe(request, result) and balance.is_balanced(request, result)
   }
 
+  claim succeeds == obstacle.is_clear(request)
   claim if succeeds { result.size <= rules.max_stages }
   claim every order: List<Stage> {
     if rules.keeps_limits(request, order) { succeeds }

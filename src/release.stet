@@ -37,7 +37,7 @@ pub fn targets(given: Given, release: Limit) -> List<Notch> {
   claim terminates
   claim if succeeds { target_rules.meets_release(given, release, result) }
   claim fails == target_rules.is_out_of_reach(given, release)
-  claim if fails OutOfReach(refusal) { is_true_of(given, refusal) }
+  claim if fails OutOfReach(refusal) { refusal.release == release and is_true_of(given, refusal) }
 
   bounds = settings.bounds(given)
   proof totals_are_within(given, bounds)

@@ -1,17 +1,33 @@
 // The rules that the targets have to keep. They share no code with what works the targets out.
+import ./agreement
 import ./old_orders { Notch }
+import ./order_format { Stage }
 import ./request { Given, GivenGate, Limits, Request }
+import ./rules
 
 // The planner's request is for the dam that was given, with targets that keep the rules.
 pub spec fn answers(given: Given, asked: Request) -> Bool {
   asked.limits == given.limits
     and asked.gates.size == given.gates.size
+    and (given.release is none
+      or (given.release is some(release)
+        and meets_release(given, release, asked.gates.map(gate => gate.target))))
     and every i, gate in given.gates {
       asked.gates[i].present == gate.present
         and asked.gates[i].flow_per_notch == gate.flow_per_notch
         and asked.gates[i].out_of_service == gate.out_of_service
         and (gate.target is none or gate.target == asked.gates[i].target)
+        and asked.gates[i].target <= gate.top_notch
     }
+}
+
+// The release is out of reach, or no order keeps the limits, for any targets that keep the rules.
+pub spec fn has_no_order(given: Given) -> Bool {
+  (given.release is some(release) and is_out_of_reach(given, release)) or every asked: Request {
+    every stages: List<Stage> {
+      not (answers(given, asked) and rules.keeps_limits(asked, stages))
+    }
+  }
 }
 
 pub spec fn is_setting(given: Given, notches: [Notch]) -> Bool {
@@ -78,4 +94,13 @@ pub spec fn is_out_of_reach(given: Given, release: Int) -> Bool {
     or every notches: List<Notch> {
       not is_setting(given, notches) or release > total(given, notches)
     }
+}
+
+// **No harm.** No gate is driven past its top notch, at the end or after any stage on the way.
+pub proof fn never_passes_top(given: Given, asked: Request, stages: [Stage], done: Size, i: Size) {
+  require answers(given, asked) and rules.is_safe(asked, stages)
+  require done <= stages.size and i < given.gates.size
+  claim given.gates[i].present + rules.travel(stages[..done], i) <= given.gates[i].top_notch
+
+  agreement.stays_on_the_way(asked, stages, done, i)
 }

@@ -1,15 +1,27 @@
 // Settles every gate's target, for the planner.
-import ./obstacle
+part proofs/targets
+
+import ./obstacle { Obstacle }
+import ./order_format { Stage }
 import ./release
 import ./request { Given, Request }
-import ./target_rules
+import ./rules
+import ./target_rules { answers, has_no_order }
 
 // Fails with an Obstacle, a Conflict or OutOfReach, in that order.
 pub fn settle(given: Given) -> Request {
   proved require request.is_complete(given)
-  claim if succeeds { target_rules.answers(given, result) }
+  claim never panics
+  claim terminates
+  claim if succeeds { answers(given, result) }
+  claim if fails { has_no_order(given) }
+  claim if given.release is some(wanted) and target_rules.is_out_of_reach(given, wanted) { fails }
 
-  if obstacle.find_in_given(given) is some(found) { fail found }
+  if obstacle.find_in_given(given) is some(found) {
+    proof obstacle_stays(given, found)
+    fail found
+  }
+
   if given.release is some(wanted) { return given.with_targets(release.targets(given, wanted)) }
   given.with_targets(given.gates.map(gate => gate.target else panic("it has every target")))
 }
