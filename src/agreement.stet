@@ -37,13 +37,13 @@ pub proof fn check_accepts(request: Request, stages: [Stage], history: [List<Not
   }
 }
 
-pub spec fn is_on_the_way(gate: Gate, notch: Int) -> Bool {
+spec fn is_on_the_way(gate: Gate, notch: Int) -> Bool {
   notch == gate.present
     or (not gate.out_of_service
       and min(gate.present, gate.target) <= notch <= max(gate.present, gate.target))
 }
 
-pub proof fn stays_on_the_way(request: Request, stages: [Stage], done: Int, i: Int) {
+proof fn stays_on_the_way(request: Request, stages: [Stage], done: Int, i: Int) {
   require rules.is_safe(request, stages)
   require 0 <= done <= stages.size and 0 <= i < request.gates.size
   claim is_on_the_way(request.gates[i], request.gates[i].present + rules.travel(stages[..done], i))

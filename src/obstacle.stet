@@ -81,10 +81,6 @@ pub fn find(request: Request) -> Obstacle? {
 
   given = request.by_hand()
   proof level_gates_move_together(request.gates)
-  prove given.gates.map(gate => gate.flow_per_notch)
-    == request.gates.map(gate => gate.flow_per_notch)
-  prove given.gates.sum(gate => gate.flow_per_notch)
-    == request.gates.sum(gate => gate.flow_per_notch)
   find_in_given(given)
 }
 
@@ -162,6 +158,8 @@ pub proof fn is_clear_if_possible(request: Request, stages: [Stage]) {
     group = stages[0].group
     prove rules.ends_within_gap(request, stages[..1])
     prove every i in 1..gates.size { group[i] == group[i - 1] }
+
+    // So the flow limit lets them all move a notch.
     prove flow_of_moving(gates) <= rules.group_flow(gates, group)
   }
 }

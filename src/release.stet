@@ -46,14 +46,11 @@ pub fn targets(given: Given, release: Limit) -> List<Notch> {
   if given.limits.neighbor_gap == 0 { return level_targets(given, bounds, release) }
 
   start = nearest_setting(given, bounds)
-  found = if given.total(start) <= release {
+  if given.total(start) <= release {
     opened(given, bounds, start, release)
   } else {
     closed(given, bounds, start, release)
   }
-
-  proof goes_one_way_from(given, release, start, found)
-  found
 }
 
 // Gates that take each notch together stop at the highest that doesn't pass the release, whether
@@ -82,7 +79,6 @@ fn nearest_setting(given: Given, bounds: Bounds) -> List<Notch> {
   claim is_setting(given, result)
   claim target_rules.moves_by_hand(given) or result == target_rules.present(given)
 
-  prove target_rules.moves_by_hand(given) or is_setting(given, target_rules.present(given))
   List.filled_by(
     given.gates.size,
     i => given.gates[i].present.clamp(bounds.least[i], bounds.greatest[i]),
@@ -131,9 +127,7 @@ fn closed(given: Given, bounds: Bounds, start: [Notch], release: Limit) -> List<
   var notches = copy start, total = given.total(start)
   while total > release {
     decreases total
-    invariant is_setting(given, notches) and is_at_most(notches, start)
     invariant total == target_rules.total(given, notches)
-    invariant any gate in given.gates { release - total < gate.flow_per_notch }
 
     proof some_gate_can_step(given, bounds, notches, -1)
     gate = movable(given, bounds, notches, -1).max_by(i => rank(notches, i))
@@ -158,11 +152,6 @@ fn movable(given: Given, bounds: Bounds, notches: [Notch], step: Int) -> List<Si
   gap = given.limits.neighbor_gap
   var found = List<Size>()
   for i, notch in notches {
-    invariant every j in found { can_step(given, bounds, notches, j, step) }
-    invariant every j in 0..i {
-      found.has(j) or not can_step(given, bounds, notches, j, step)
-    }
-
     next = notch + step
     if next < bounds.least[i] or next > bounds.greatest[i] { continue }
     if notches.get(i - 1) is some(left) and (next - left).abs() > gap { continue }

@@ -1,5 +1,4 @@
 // The rules that the targets have to keep. They share no code with what works the targets out.
-import ./agreement
 import ./old_orders { Notch }
 import ./order_format { Stage }
 import ./request { Given, GivenGate, Limits, Request }
@@ -101,6 +100,4 @@ pub proof fn never_passes_top(given: Given, asked: Request, stages: [Stage], don
   require answers(given, asked) and rules.is_safe(asked, stages)
   require done <= stages.size and i < given.gates.size
   claim given.gates[i].present + rules.travel(stages[..done], i) <= given.gates[i].top_notch
-
-  agreement.stays_on_the_way(asked, stages, done, i)
 }

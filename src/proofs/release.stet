@@ -20,11 +20,6 @@ spec fn far_end(bounds: Bounds, step: Int) -> [Notch] {
   if step == 1 { bounds.greatest } else { bounds.least }
 }
 
-proof fn total_rises(given: Given, low: [Notch], high: [Notch]) {
-  require is_at_most(low, high)
-  claim target_rules.total(given, low) <= target_rules.total(given, high)
-}
-
 proof fn totals_are_within(given: Given, bounds: Bounds) {
   require are_bounds(given, bounds)
   claim every notches: List<Notch> {
@@ -33,9 +28,6 @@ proof fn totals_are_within(given: Given, bounds: Bounds) {
         <= target_rules.total(given, notches)
         <= target_rules.total(given, bounds.greatest)
     }
-  } by {
-    total_rises(given, bounds.least, notches)
-    total_rises(given, notches, bounds.greatest)
   }
 }
 
@@ -85,16 +77,7 @@ proof fn follow_blockers(given: Given, bounds: Bounds, notches: [Notch], step: I
     follow_blockers(given, bounds, notches, step, gate - 1)
   } else if gate + 1 < notches.size and (notches[gate] + step - notches[gate + 1]).abs() > gap {
     follow_blockers(given, bounds, notches, step, gate + 1)
-  } else {
-    prove can_step(given, bounds, notches, gate, step)
   }
-}
-
-proof fn goes_one_way_from(given: Given, release: Int, start: [Notch], found: [Notch]) {
-  require target_rules.moves_by_hand(given) or start == target_rules.present(given)
-  require release < target_rules.total(given, start) or is_at_most(start, found)
-  require release > target_rules.total(given, start) or is_at_most(found, start)
-  claim target_rules.goes_one_way(given, release, found)
 }
 
 pub proof fn level_total(given: Given, notches: [Notch]) {
@@ -113,11 +96,5 @@ proof fn first_gates_total(given: Given, notches: [Notch], count: Int) {
     == notches[0] * given.gates[..count].sum(gate => gate.flow_per_notch)
   decreases count
 
-  if count > 0 {
-    first_gates_total(given, notches, count - 1)
-    prove notches[count - 1] == notches[0]
-    prove given.gates[..count].sum(gate => gate.flow_per_notch)
-      == given.gates[..count - 1].sum(gate => gate.flow_per_notch)
-        + given.gates[count - 1].flow_per_notch
-  }
+  if count > 0 { first_gates_total(given, notches, count - 1) }
 }

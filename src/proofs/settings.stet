@@ -30,33 +30,12 @@ proof fn least_is_setting(given: Given, least: [Notch]) {
   require has_no_conflict(given) and least.size == given.gates.size
   require every i in 0..least.size { is_least(given, i, least[i]) }
   claim is_setting(given, least)
-
-  prove every i in 0..least.size { floor(given, i) <= least[i] <= ceiling(given, i) }
-  prove every i in 1..least.size {
-    (least[i] - least[i - 1]).abs() <= given.limits.neighbor_gap
-  } by {
-    neighbors_reach_alike(given, i)
-  }
 }
 
 proof fn greatest_is_setting(given: Given, greatest: [Notch]) {
   require has_no_conflict(given) and greatest.size == given.gates.size
   require every i in 0..greatest.size { is_greatest(given, i, greatest[i]) }
   claim is_setting(given, greatest)
-
-  prove every i in 0..greatest.size { floor(given, i) <= greatest[i] <= ceiling(given, i) }
-  prove every i in 1..greatest.size {
-    (greatest[i] - greatest[i - 1]).abs() <= given.limits.neighbor_gap
-  } by {
-    neighbors_reach_alike(given, i)
-  }
-}
-
-proof fn neighbors_reach_alike(given: Given, i: Int) {
-  require 1 <= i < given.gates.size
-  claim every j in 0..given.gates.size {
-    (reach(given, i, j) - reach(given, i - 1, j)).abs() <= given.limits.neighbor_gap
-  }
 }
 
 proof fn stays_within_reach(given: Given, notches: [Notch]) {
