@@ -1,9 +1,9 @@
 # Spillway gate order writer
 
-Takes a dam's present and target gate openings, and writes a staged order for the training
-simulator. Each stage moves a group of gates by the same number of notches, within the dam's limits
-on neighboring gates and on changes in flow. The simulator's old C replay plays every order before
-it's written.
+Takes a dam's present gate openings, with their targets or a total release, and writes a staged
+order for the training simulator. Each stage moves a group of gates by the same number of notches,
+within the dam's limits on neighboring gates and on changes in flow. The simulator's old C replay
+plays every order before it's written.
 
 ## Running it
 Build it with `stet release -o out/spillway`, which needs a C compiler, and ship all of out/.
@@ -29,6 +29,8 @@ The request lists the gates from the left bank. This is examples/flood.json:
 - `neighbor_gap` is how many notches apart two neighboring gates may be.
 - `flow_change` is how much one stage may raise or lower the total flow, in m³/s.
 - `flow_per_notch` is what each notch of that gate passes: 1 to 1,000,000 m³/s.
+- `top_notch`, which any gate may have, is its fully open notch. It's 999 by default, and a
+  `present` or `target` above it is a wrong request.
 - All numbers are whole. The order format holds 1 to 64 gates, with notches from 0 to 999.
 
 In its order, stage 1 opens the first two gates by two notches, and stage 2 closes the last by four.
@@ -46,7 +48,7 @@ legacy/orders.h describes the format.
 | Exit code | Meaning |
 |-|-|
 | 0 | The order was written. |
-| 1 | There's no order within the limits. The message says what's in the way. |
+| 1 | There's no order within the limits, or the release is out of reach. The message says what's in the way. |
 | 2 | The command line or the request is wrong, or can't be read. |
 | 3 | The order couldn't be saved or printed. If printing cut it short, the replay refuses it. |
 | 4 | The planned order failed its check, because the old replay refused or misread it. |
@@ -57,6 +59,50 @@ A copy of the command that has lost the rest of out/ can't start. It says so, an
 
 An `--out` in /dev, such as /dev/stdout or /dev/fd/3, is written directly, so it can be cut short
 as printing can. A run that's killed while it saves may leave a hidden temporary file behind.
+
+## A total release
+With `release`, the total flow wanted in m³/s, gates may leave out `target`. This is
+examples/release.json:
+
+```json
+{
+  "limits": { "neighbor_gap": 2, "flow_change": 1000 },
+  "release": 1750,
+  "gates": [
+    { "present": 0, "flow_per_notch": 100 },
+    { "present": 0, "flow_per_notch": 100 },
+    { "present": 0, "flow_per_notch": 100 },
+    { "present": 0, "flow_per_notch": 100 },
+    { "present": 0, "flow_per_notch": 100 }
+  ]
+}
+```
+
+It gets the same order as the targets below would if they were given by hand. Once that's printed or
+saved, one line goes to standard error, with the total, the release and every gate's target:
+
+    release 1700 of 1750, targets 3 4 4 3 3
+
+A gate is *fixed* at its target if it has one. Without one, it's fixed at its present notch if it's
+out of service, or if one notch of it exceeds `flow_change`. The others are *free*. A *setting*
+gives every gate a notch from 0 to its top, with fixed gates at theirs and neighbors within
+`neighbor_gap`. Its *total* is the flow that it passes. The targets are found like this:
+1. Start from the setting in which every free gate is nearest its present notch.
+2. If its total is below the release, open one notch at a time. Of the gates whose next notch still
+   gives a setting and doesn't pass the release, take the lowest. Ties go to the gate nearest the
+   middle of the dam, then to the left. Stop when there's none.
+3. If it's above, close one notch at a time. Of the gates whose closing still gives a setting, take
+   the highest. Ties go to the gate furthest from the middle, then to the right. Stop once the total
+   is at or below the release.
+
+With a `neighbor_gap` of 0, all gates take each of those notches together.
+
+A release exits with 1 for the first of these that applies:
+- The present notches or a given target already rule out every order.
+- There's no setting. The message names two gates that conflict.
+- It's below every setting's total, or above them all. The message gives the least and the greatest,
+  as in `700 to 1100`.
+- It would move the gates, `neighbor_gap` is 0, and one notch of them all exceeds `flow_change`.
 
 ## Balance
 The gates that have to open are a *bank* if they all have the same number of notches to go, and one
@@ -81,17 +127,24 @@ smaller share of its change in flow.
 **Proved.** The claims on the whole command are in src/main.stet.
 - **What's written is right.** Read as the format lays it out, any order that's saved or printed
   keeps these rules for the request in the REQUEST file (src/rules.stet):
-  - It starts at the present notches, and ends at exactly the targets.
+  - It starts at the present notches, and ends at exactly the targets. Any that you gave are kept.
   - Neighboring gates are within `neighbor_gap` at the start, and after every stage.
   - No stage changes the flow by more than `flow_change`.
   - A gate that's out of service never moves.
   - Every stage moves some gate, and only toward its target: never past it, and never back.
 
   A bank's records also keep the three rules under "Balance" (src/balance.stet). The text is a whole
-  order with only one reading, and its stage numbers fit their five digits.
+  order with only one reading, and its stage numbers fit their five digits. No gate goes above its
+  top notch.
+- **A release is met** (src/target_rules.stet). Its order ends at a setting whose total isn't above
+  the release, and is short by less than one notch of the largest gate, or of all gates together if
+  `neighbor_gap` is 0. Unless a given target moves a gate, a release above the present flow closes
+  no gate, one below it opens none, and the present flow itself moves nothing.
 - **If there's an order, you get one.** The planner always finishes, never panics, and refuses a
   request only if no order keeps the first four rules, even one that takes gates the long way round.
-  Exit 1 means just that, and the cause that src/obstacle.stet finds is true of the gates it names.
+  Exit 1 means just that. For a release, it means that it's out of reach, or that no targets which
+  meet it have such an order. The cause that src/obstacle.stet or src/settings.stet finds is true of
+  the gates it names, and the range that src/release.stet finds is the least and the greatest total.
   Once the command has started, exit 2 means that the command line or the REQUEST file was refused
   or couldn't be read, and exit 4 that the old replay refused or misreported a right order. No
   index, sum or conversion in the Stet code can fail.
@@ -116,6 +169,9 @@ and that nothing is written unless it has passed.
 - That the C replay plays an order as the format says, against a model, and that the format matches
   the old writer's byte for byte.
 - The request's field names, ranges and defaults, and what each message says.
+- Which of the settings that meet a release is chosen, against a slow model of the three steps.
+- Which of a release's refusals comes first, what its line on standard error says, and that its
+  targets get the same order by hand.
 - How gates that aren't a bank are grouped, on examples.
 - That opening and closing take turns, and that the total flow stays within one `flow_change` of the
   range from its present value to its target, on random dams.
