@@ -48,7 +48,7 @@ legacy/orders.h describes the format.
 | Exit code | Meaning |
 |-|-|
 | 0 | The order was written. |
-| 1 | There's no order within the limits, or the release is out of reach. The message says what's in the way. |
+| 1 | There's no order within the limits, or the release is out of reach. The message says why. |
 | 2 | The command line or the request is wrong, or can't be read. |
 | 3 | The order couldn't be saved or printed. If printing cut it short, the replay refuses it. |
 | 4 | The planned order failed its check, because the old replay refused or misread it. |

@@ -98,6 +98,8 @@ pub fn Given.with_targets(self, targets: [Notch]) -> Request {
 
 // The same request, as a dispatcher would give it with every target.
 pub fn Request.by_hand(self) -> Given {
+  claim result.release is none and is_complete(result) and target_rules.answers(result, self)
+
   gates = @gates.map(gate => GivenGate {
     present: gate.present,
     target: gate.target,
