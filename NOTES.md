@@ -1,10 +1,12 @@
 # Notes
 
 ## Open questions
-1. Is "raising the release" measured from the present flow? It's taken that way in rule 12. Two
-   requests from the same present notches can't be compared so, under the ticket's steps. From two
-   shut gates of 350 and 100 a notch, with a `neighbor_gap` of 3, a release of 300 gets the targets
-   0 3, and one of 350 gets 1 0.
+1. May a gate that stands below its `keep_open` be lifted against rule 12? It's taken that it may
+   not, since the ticket doesn't name that rule. Take five gates of 100 a notch at 0 2 2 2 2, a
+   `neighbor_gap` of 2 and a `keep_open` of 3 on the first. The ticket's steps give 3 1 1 1 1 for a
+   release of 700, which opens a gate to lower the flow, and 3 2 2 1 1 for 900, which closes two to
+   raise it. They get 0 2 2 2 1 and 1 2 2 2 2 instead, so **the bay can stay below its `keep_open`,
+   or shut, with exit 0.** Refusing them would break rule 7.
 
 ## Rules that must always hold
 1. Replaying my order takes every gate from its present notch to exactly its target: the one that
@@ -26,6 +28,9 @@
 12. Unless a target that I gave moves a gate, a release above the present flow closes no gate, one
     below it opens none, and asking for the present flow moves nothing.
 13. The order for a release is exactly the one that its targets get when I give them by hand.
+14. A release never closes a free gate to below its `keep_open`. It ends with every free gate at its
+    `keep_open` or above, unless rules 10 and 12 leave no way to get it there.
+15. A request without `keep_open` gets the answer that it got before there was such a field.
 
 ## Other rules
 - If the present openings already break the neighbor limit, the request is refused, even if one
@@ -43,7 +48,11 @@
 - `--out` may not name the request's own file.
 - The request is judged before `--out` is looked at. So one that has no order exits with 1, whatever
   `--out` names.
-- A `null` for `release`, `target` or `top_notch` is refused, and isn't taken as leaving it out.
+- A `null` for `release`, `target`, `top_notch` or `keep_open` is refused, and isn't taken as leaving
+  it out.
+- A `keep_open` above its `top_notch` is refused even on a fixed gate, or without a release.
+- A release below the least total is refused even if it's the present flow, as when all the gates are
+  shut and one has a `keep_open`.
 - If every gate is fixed, there's one setting, so the release has to be exactly its total.
 - With a `neighbor_gap` of 0, gates are free even if one notch of them all exceeds `flow_change`. So
   the totals in a refusal count those notches, and a release that would move the gates is refused
