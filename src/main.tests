@@ -286,6 +286,21 @@ test "an obstacle comes first if it's in the present notches or a given target" 
   })
 }
 
+test "a keep_open above its gate's top notch is refused" with scenarios {
+  gates = [gate(0, `"top_notch": 4, "keep_open": 5, `), gate(0), gate(0)]
+  with_tool(() => {
+    expect run_release(2, 1000, 900, gates)
+      == refused(2, `r.json: "gates[0]": must not have a keep_open above its top_notch`)
+  })
+}
+
+test "keep_open changes no order for a request without a release" with scenarios {
+  with_tool(() => {
+    write_file("kept.json", flood.replace(`"present"`, `"keep_open": 9, "present"`))
+    expect run_command("kept.json") == CommandResult { stdout: flood_order }
+  })
+}
+
 // A replay that disagrees with the planner, as it would if either had a bug.
 type FaultyReplay = refuses | stops_short | turns_back
 

@@ -45,8 +45,10 @@ pub data GivenGate {
   flow_per_notch: NotchFlow,
   out_of_service: Bool = false,
   top_notch: Notch = max_notch,
+  keep_open: GivenNotch = 0,  // the least notch that a release may set it to, if it's free
 }
-  where present <= top_notch and (target else 0) <= top_notch,
+  where keep_open <= top_notch, "must not have a keep_open above its top_notch",
+    present <= top_notch and (target else 0) <= top_notch,
     "must not have a present or target above its top_notch"
 
 pub type GivenNotch = Int where 0 <= it <= max_notch, "must be 0 to 999, and not above top_notch"

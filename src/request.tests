@@ -12,6 +12,7 @@ test "a request is read, and its gates are in service and open to 999 unless it 
         flow_per_notch: 100,
         out_of_service: false,
         top_notch: 999,
+        keep_open: 0,
       },
       GivenGate { present: 2, target: 2, flow_per_notch: 80, out_of_service: true },
     ],
@@ -47,6 +48,24 @@ test "a present or target may be at the top notch, and not above it" {
   expect refusal(`"present": 0`, `"present": 5, "top_notch": 4`) == `"gates[0]": ` + above
   expect refusal("100", `100, "top_notch": 1000`) == `"gates[0].top_notch": must be 0 to 999`
   expect refusal("100", `100, "top_notch": null`) == `"gates[0].top_notch": is null`
+}
+
+test "a keep_open is a whole number from 0 to the top notch" {
+  (value, reason) = each(
+    ("-1", "must be 0 to 999, and not above top_notch"),
+    ("1000", "must be 0 to 999, and not above top_notch"),
+    ("2.5", "must be a whole number"),
+    (`"2"`, "must be a whole number"),
+    ("true", "must be a whole number"),
+    ("null", "is null"),
+  )
+
+  expect refusal("100", `100, "keep_open": ` + value) == `"gates[0].keep_open": ` + reason
+  expect refusal("100", `100, "keep_open": 0`) == "accepted"
+  expect refusal("100", `100, "keep_open": 999`) == "accepted"
+  expect refusal("100", `100, "keep_open": 4, "top_notch": 4`) == "accepted"
+  expect refusal("100", `100, "keep_open": 5, "top_notch": 4`)
+    == `"gates[0]": must not have a keep_open above its top_notch`
 }
 
 test "a release is a whole number from 0" {
