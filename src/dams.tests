@@ -132,7 +132,7 @@ pub fn request_with_banks(seed: u64) -> Request {
 }
 
 // One to five unlike gates with the notches 0 to 5 at most, which start within the neighbor gap.
-// Some have a target, are out of service or are too large to move.
+// Some have a target or a keep_open, are out of service or are too large to move.
 pub fn small_given(seed: u64) -> Given {
   var rng = random.new(seed), gates = List<GivenGate>(), present = rng.below(6)
   gap = [0, 1, 1, 1, 2, 2, 5][rng.below(7)]
@@ -144,6 +144,7 @@ pub fn small_given(seed: u64) -> Given {
       flow_per_notch: [1, 2, 2, 3, 7][rng.below(5)],
       out_of_service: rng.below(10) == 0,
       top_notch,
+      keep_open: if rng.below(4) == 0 { rng.below(top_notch + 1) } else { 0 },
     })
 
     present = (present + rng.below(2 * gap + 1) - gap).clamp(0, 5)

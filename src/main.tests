@@ -286,6 +286,90 @@ test "an obstacle comes first if it's in the present notches or a given target" 
   })
 }
 
+fn kept_open(notches: Int) -> Text { `"keep_open": ` + "{notches}, " }
+
+test "a low release leaves a bay at its keep_open" with scenarios {
+  with_tool(() => {
+    expect run_release(2, 1000, 500, [gate(4, kept_open(3))] + List.filled(4, gate(4)))
+      == released("release 500 of 500, targets 3 1 1 0 0", [
+        "SPILLWAY 05",
+        "FROM 004 004 004 004 004",
+        "00001 -2 ..XXX",
+        "00002 -2 .X.XX",
+        "00003 -1 XXX..",
+        "END 00003",
+      ])
+  })
+}
+
+test "from shut gates, a bay opens to its keep_open first" with scenarios {
+  with_tool(() => {
+    expect run_release(2, 1000, 650, [gate(0, kept_open(3))] + List.filled(4, gate(0)))
+      == released("release 600 of 650, targets 3 1 1 1 0", [
+        "SPILLWAY 05",
+        "FROM 000 000 000 000 000",
+        "00001 +1 XXXX.",
+        "00002 +2 X....",
+        "END 00002",
+      ])
+  })
+}
+
+test "in a flood, a bay that's kept open opens further with the rest" with scenarios {
+  with_tool(() => {
+    expect run_release(2, 1000, 2500, [gate(3, kept_open(3)), gate(1), gate(1), gate(1), gate(0)])
+      == released("release 2500 of 2500, targets 5 5 5 5 5", [
+        "SPILLWAY 05",
+        "FROM 003 001 001 001 000",
+        "00001 +2 .XXXX",
+        "00002 +2 XXXXX",
+        "00003 +1 ....X",
+        "END 00003",
+      ])
+  })
+}
+
+test "a fixed gate may end below its keep_open" with scenarios {
+  gates = [gate(2, kept_open(4) + jammed)]
+    + List.filled(3, gate(2))
+    + [gate(2, kept_open(2) + `"target": 0, `)]
+  with_tool(() => {
+    expect run_release(2, 1000, 1100, gates)
+      == released("release 1100 of 1100, targets 2 3 4 2 0", [
+        "SPILLWAY 05",
+        "FROM 002 002 002 002 002",
+        "00001 +1 ..X..",
+        "00002 -2 ....X",
+        "00003 +1 .XX..",
+        "END 00003",
+      ])
+  })
+}
+
+test "the least total in a refusal counts keep_open" with scenarios {
+  (top_7, top_9) = (`"top_notch": 7, `, `"top_notch": 9, `)
+  sloped = [gate(4, top_7 + kept_open(3))] + List.filled(4, gate(4, top_7))
+  level = [gate(5, top_9), gate(5, top_9 + kept_open(2)), gate(5, top_9)]
+  out_of_reach = "is out of reach: the gates can be set to pass"
+  with_tool(() => {
+    expect run_release(2, 1000, 399, sloped)
+      == refused(1, "no order: a release of 399 {out_of_reach} 400 to 3500")
+    expect run_release(0, 1000, 599, level)
+      == refused(1, "no order: a release of 599 {out_of_reach} 600 to 2700")
+  })
+}
+
+test "a conflict names a free gate's keep_open, and doesn't call it fixed" with scenarios {
+  with_tool(() => {
+    expect run_release(2, 1000, 700, [gate(5, kept_open(5)), gate(4), gate(3, `"target": 0, `)])
+      == refused(
+        1,
+        "no order: gates 1 and 3 would end further apart than neighbor_gap allows: "
+          + "gate 1 has a keep_open of 5, and gate 3 can't be above 0",
+      )
+  })
+}
+
 test "a keep_open above its gate's top notch is refused" with scenarios {
   gates = [gate(0, `"top_notch": 4, "keep_open": 5, `), gate(0), gate(0)]
   with_tool(() => {

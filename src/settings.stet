@@ -1,22 +1,29 @@
-// Finds how far the gates can be set. A setting gives every gate a notch from 0 to its top, with
-// fixed gates at theirs and neighbors within the gap.
+// Finds how far the gates can be set. A setting has every free gate from its keep_open to its top,
+// with fixed gates at their notches and neighbors within the gap.
 part proofs/settings
 
 import ./obstacle { GateNumber }
 import ./old_orders { Notch, max_notch }
 import ./request { Given, GivenGate, Limits }
-import ./target_rules { is_setting, keeps_gap, may_end_at }
+import ./target_rules { is_free, is_setting, keeps_gap, may_end_at }
 
 // Two settings, which have every gate as low and as high as any setting has it.
 pub data Bounds { least: List<Notch>, greatest: List<Notch> }
 
-// One gate is fixed too far above the most that another can be.
-pub data Conflict { high: GateNumber, fixed_at: Notch, low: GateNumber, at_most: Notch }
+// One gate is fixed, or kept open, too far above the most that another can be.
+pub data Conflict {
+  high: GateNumber,
+  is_high_fixed: Bool,
+  at_least: Notch,
+  low: GateNumber,
+  at_most: Notch,
+}
 
 pub Conflict is Shown {
   fn text(self) -> LogLine {
     (left, right) = (min(@high, @low), max(@high, @low))
-    "gates {left} and {right} would end further apart than neighbor_gap allows: gate {@high} is fixed at notch {@fixed_at}, and gate {@low} can't be above {@at_most}"
+    held: LogLine = if @is_high_fixed { "is fixed at notch" } else { "has a keep_open of" }
+    "gates {left} and {right} would end further apart than neighbor_gap allows: gate {@high} {held} {@at_least}, and gate {@low} can't be above {@at_most}"
   }
 }
 
@@ -36,12 +43,16 @@ pub spec fn is_within(notches: [Notch], bounds: Bounds) -> Bool {
 
 // What the conflict's message says is so, of the gates that it names.
 spec fn is_true_of(given: Given, conflict: Conflict) -> Bool {
-  Conflict { high, fixed_at, low, at_most } = conflict
+  Conflict { high, is_high_fixed, at_least, low, at_most } = conflict
   high <= given.gates.size
     and low <= given.gates.size
-    and fixed_at - at_most > given.limits.neighbor_gap * (high - low).abs()
+    and is_high_fixed != is_free(given.gates[high - 1], given.limits)
+    and (is_high_fixed or at_least == given.gates[high - 1].keep_open)
+    and at_least - at_most > given.limits.neighbor_gap * (high - low).abs()
     and every notch: Notch {
-      (notch == fixed_at or not may_end_at(given.gates[high - 1], given.limits, notch))
+      (not is_high_fixed
+          or notch == at_least
+          or not may_end_at(given.gates[high - 1], given.limits, notch))
         and (notch <= at_most or not may_end_at(given.gates[low - 1], given.limits, notch))
     }
 }
@@ -65,9 +76,10 @@ pub fn bounds(given: Given) -> Bounds {
     for low in 0..count {
       invariant every b in 0..low { are_compatible(given, high, b) }
 
-      (fixed_at, at_most) = (floor(given, high), ceiling(given, low))
-      if fixed_at - at_most > reach(given, high, low) {
-        fail Conflict { high: high + 1, fixed_at, low: low + 1, at_most }
+      (at_least, at_most) = (floor(given, high), ceiling(given, low))
+      if at_least - at_most > reach(given, high, low) {
+        is_high_fixed = fixed_notch(given.gates[high], given.limits) is not none
+        fail Conflict { high: high + 1, is_high_fixed, at_least, low: low + 1, at_most }
       }
     }
   }
@@ -113,7 +125,7 @@ fn greatest_notch(given: Given, i: Size) -> Notch {
 fn floor(given: Given, i: Size) -> Notch {
   require i < given.gates.size
 
-  fixed_notch(given.gates[i], given.limits) else 0
+  fixed_notch(given.gates[i], given.limits) else given.gates[i].keep_open
 }
 
 fn ceiling(given: Given, i: Size) -> Notch {

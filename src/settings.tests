@@ -29,10 +29,29 @@ test "gates conflict if the ramp between them would be too steep" {
   expect bounds(given_dam([0, 0, 0], [0, none, 4], 2, 100)) succeeds
   expect bounds(given_dam([0, 0, 0], [0, none, 5], 2, 100)) fails Conflict {
     high: 3,
-    fixed_at: 5,
+    is_high_fixed: true,
+    at_least: 5,
     low: 1,
     at_most: 0,
   }
+}
+
+test "a keep_open holds a free gate and its neighbors up, and not down" {
+  var given = given_dam([0, 0, 0], [none, none, none], 2, 100)
+  given.gates[0].keep_open = 3
+  expect bounds(given) == Bounds { least: [3, 1, 0], greatest: [999, 999, 999] }
+}
+
+test "a fixed gate stays fixed, whatever its keep_open" {
+  var given = given_dam([1, 1], [none, none], 2, 100)
+  given.gates[0].keep_open = 9
+  match each(0, 1, 2) {
+    0 => given.gates[0].target = 1
+    1 => given.gates[0].out_of_service = true
+    else => given.gates[0].flow_per_notch = 101
+  }
+
+  expect bounds(given) == Bounds { least: [1, 0], greatest: [1, 3] }
 }
 
 test "the bounds are those that a list of every setting has" (seed: u64) {

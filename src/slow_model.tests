@@ -13,6 +13,7 @@ pub fn is_setting(given: Given, notches: [Int]) -> Bool {
   for i, notch in notches {
     if notch < 0 or notch > given.gates[i].top_notch { return false }
     if fixed_at(given, i) is some(fixed) and notch != fixed { return false }
+    if fixed_at(given, i) is none and notch < given.gates[i].keep_open { return false }
     if i > 0 and (notch - notches[i - 1]).abs() > given.limits.neighbor_gap { return false }
   }
 

@@ -30,6 +30,17 @@ pub spec fn has_no_order(given: Given) -> Bool {
 }
 
 pub spec fn is_setting(given: Given, notches: [Notch]) -> Bool {
+  is_within_limits(given, notches) and every i, gate in given.gates {
+    if is_free(gate, given.limits) { notches[i] >= gate.keep_open }
+  }
+}
+
+pub spec fn is_free(gate: GivenGate, limits: Limits) -> Bool {
+  gate.target is none and not gate.out_of_service and gate.flow_per_notch <= limits.flow_change
+}
+
+// All that's asked of a setting, apart from keep_open.
+pub spec fn is_within_limits(given: Given, notches: [Notch]) -> Bool {
   notches.size == given.gates.size
     and (every i in 0..notches.size { may_end_at(given.gates[i], given.limits, notches[i]) })
     and keeps_gap(notches, given.limits.neighbor_gap)
@@ -40,8 +51,7 @@ pub spec fn may_end_at(gate: GivenGate, limits: Limits, notch: Int) -> Bool {
     and if gate.target is some(target) {
       notch == target
     } else {
-      notch == gate.present
-        or (not gate.out_of_service and gate.flow_per_notch <= limits.flow_change)
+      notch == gate.present or is_free(gate, limits)
     }
 }
 
