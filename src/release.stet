@@ -46,10 +46,25 @@ pub fn targets(given: Given, release: Limit) -> List<Notch> {
   if given.limits.neighbor_gap == 0 { return level_targets(given, bounds, release) }
 
   start = nearest_setting(given, bounds)
-  if given.total(start) <= release {
-    opened(given, bounds, start, release)
+  if given.total(start) <= release { return opened(given, bounds, start, release) }
+  if given.gates.any(gate => gate.must_move()) { return closed(given, bounds, start, release) }
+  one_way_targets(given, bounds, start, release)
+}
+
+// If `start` has lifted a gate to its keep_open, closing from there would open some gates and close
+// others, against rule 12 in NOTES.md. So this goes from the present notches: up toward `start`, or
+// down toward the least setting. If no gate was lifted, that's the same as closing from `start`.
+fn one_way_targets(given: Given, bounds: Bounds, start: [Notch], release: Limit) -> List<Notch> {
+  present = given.gates.map(gate => Notch(gate.present))
+  eased = Bounds {
+    least: List.filled_by(present.size, i => min(present[i], bounds.least[i])),
+    greatest: start,
+  }
+
+  if given.total(present) <= release {
+    opened(given, eased, present, release)
   } else {
-    closed(given, bounds, start, release)
+    closed(given, eased, present, release)
   }
 }
 

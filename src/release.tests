@@ -36,6 +36,34 @@ test "with a gap of 0, the gates take each notch together" {
   expect targets(free_dam([2, 2, 2], 0), 599) == [1, 1, 1]
 }
 
+test "a gate is lifted to its keep_open only as far as the release goes, and never against it" {
+  var given = free_dam([0, 2, 2, 2, 2], 2)
+  given.gates[0].keep_open = 3
+  expect targets(given, 399) fails OutOfReach { least: 400, .. }
+  expect targets(given, 400) == [0, 1, 1, 1, 1]
+  expect targets(given, 700) == [0, 2, 2, 2, 1]
+  expect targets(given, 800) == [0, 2, 2, 2, 2]
+  expect targets(given, 900) == [1, 2, 2, 2, 2]
+  expect targets(given, 1099) == [2, 2, 2, 2, 2]
+  expect targets(given, 1100) == [3, 2, 2, 2, 2]
+}
+
+test "a gate that's below its keep_open closes no further, and is the first to open" {
+  var given = free_dam([3, 3, 3], 9)
+  given.gates[2].keep_open = 5
+  expect targets(given, 500) == [1, 1, 3]
+  expect targets(given, 1000) == [3, 3, 4]
+}
+
+test "if a given target moves a gate, the others close to lift one to its keep_open" {
+  var given = given_dam([0, 2, 2, 2, 2], [none, none, none, none, 1], 2, 1000)
+  given.gates[0].keep_open = 3
+  expect targets(given, 700) == [3, 1, 1, 1, 1]
+
+  given.gates[4].target = 2
+  expect targets(given, 700) == [0, 2, 2, 1, 2]
+}
+
 test "the widest gap and the largest release overflow nothing" {
   given = free_dam([0, 999, 0], Int.max_value())
   expect targets(given, 299_700) == [999, 999, 999]

@@ -38,7 +38,36 @@ pub fn total(given: Given, notches: [Int]) -> Int {
 
 // `settings` are all that there are, and the release is within their totals.
 pub fn targets(given: Given, settings: [List<Int>], release: Int) -> List<Int> {
-  var notches = nearest(given, settings)
+  start = nearest(given, settings)
+  by_steps = take_steps(given, start, release)
+  if keeps_rule_12(given, release, by_steps) { return by_steps }
+
+  // The steps start from the present notches instead. No gate opens past where they would have
+  // started, or closes below its least.
+  var eased = copy given
+  for i, gate in given.gates {
+    least = settings.map(setting => setting[i]).min() else panic("there's a setting")
+    eased.gates[i].keep_open = min(gate.present, least)
+    eased.gates[i].top_notch = start[i]
+  }
+
+  take_steps(eased, given.gates.map(gate => Int(gate.present)), release)
+}
+
+fn keeps_rule_12(given: Given, release: Int, notches: [Int]) -> Bool {
+  if given.gates.any(gate => (gate.target else gate.present) != gate.present) { return true }
+
+  flow = total(given, given.gates.map(gate => Int(gate.present)))
+  for i, gate in given.gates {
+    if notches[i] < gate.present and release >= flow { return false }
+    if notches[i] > gate.present and release <= flow { return false }
+  }
+
+  true
+}
+
+fn take_steps(given: Given, start: [Int], release: Int) -> List<Int> {
+  var notches = copy start
   is_opening = total(given, notches) < release
   while is_opening or total(given, notches) > release {
     var best: Int? = none
