@@ -61,9 +61,13 @@ def check_release(name, gates, gap, flow_limit, release):
     assert totals == f"release {total} of {release}" and len(targets) == GATES, name
     assert 0 <= release - total < (max(flows) if gap > 0 else sum(flows)), name
 
+    for gate, target in zip(gates, targets):
+        assert target >= min(gate["present"], gate.get("keep_open", 0)), name
+
     by_hand = [{"target": target, **gate} for gate, target in zip(gates, targets)]
     assert run({"limits": limits, "gates": by_hand}).stdout == answer.stdout, name
     print(f"{name}: {total} of {release} in {seconds:.1f} s")
+    return targets
 
 
 def dam(present, flows):
@@ -93,6 +97,14 @@ def main():
     hindered[30]["target"] = 400
     hindered[50]["top_notch"] = 750
     check_release("a release around obstacles", hindered, 20, 5_000_000, 480 * sum(mixed))
+
+    # The first bay's keep_open holds up every other gate. Rule 12 keeps the last release from
+    # lifting it.
+    for present, notches, first in [(TOP, 550, TOP), (0, 990, TOP), (900, 550, 900)]:
+        kept = dam([present] * GATES, huge)
+        kept[0]["keep_open"] = TOP
+        name = f"a bay kept open, from {present} to about {notches}"
+        assert check_release(name, kept, 15, 5_000_000, notches * sum(huge))[0] == first, name
 
 
 main()
