@@ -55,12 +55,23 @@ pub fn targets(given: Given, release: Limit) -> List<Notch> {
 // others, against rule 12 in NOTES.md. So this goes from the present notches: up toward `start`, or
 // down toward the least setting. If no gate was lifted, that's the same as closing from `start`.
 fn one_way_targets(given: Given, bounds: Bounds, start: [Notch], release: Limit) -> List<Notch> {
+  proved require are_bounds(given, bounds) and is_nearest(given, bounds, start)
+  proved require keeps_gap(target_rules.present(given), given.limits.neighbor_gap)
+  proved require is_at_most(target_rules.present(given), start) and given.limits.neighbor_gap > 0
+  proved require not target_rules.moves_by_hand(given)
+  proved require target_rules.total(given, bounds.least)
+    <= release
+    < target_rules.total(given, start)
+  claim target_rules.meets_release(given, release, result)
+
   present = given.gates.map(gate => Notch(gate.present))
   eased = Bounds {
     least: List.filled_by(present.size, i => min(present[i], bounds.least[i])),
     greatest: start,
   }
 
+  prove is_between(given, eased, present)
+  proof lifting_breaks_a_rule(given, bounds, start, release)
   if given.total(present) <= release {
     opened(given, eased, present, release)
   } else {
@@ -91,9 +102,10 @@ fn level_targets(given: Given, bounds: Bounds, release: Limit) -> List<Notch> {
 fn nearest_setting(given: Given, bounds: Bounds) -> List<Notch> {
   proved require are_bounds(given, bounds)
   proved require keeps_gap(target_rules.present(given), given.limits.neighbor_gap)
-  claim is_setting(given, result)
-  claim target_rules.moves_by_hand(given) or result == target_rules.present(given)
+  claim is_setting(given, result) and is_nearest(given, bounds, result)
+  claim target_rules.moves_by_hand(given) or is_at_most(target_rules.present(given), result)
 
+  proof none_has_to_close(given, bounds)
   List.filled_by(
     given.gates.size,
     i => given.gates[i].present.clamp(bounds.least[i], bounds.greatest[i]),
@@ -101,20 +113,18 @@ fn nearest_setting(given: Given, bounds: Bounds) -> List<Notch> {
 }
 
 fn opened(given: Given, bounds: Bounds, start: [Notch], release: Limit) -> List<Notch> {
-  proved require are_bounds(given, bounds)
-    and is_setting(given, start)
-    and given.limits.neighbor_gap > 0
+  proved require is_between(given, bounds, start) and given.limits.neighbor_gap > 0
   proved require target_rules.total(given, start)
     <= release
     <= target_rules.total(given, bounds.greatest)
-  claim is_setting(given, result) and is_at_most(start, result)
+  claim is_between(given, bounds, result) and is_at_most(start, result)
   claim target_rules.is_close_below(given, release, target_rules.total(given, result))
   claim release > target_rules.total(given, start) or result == start
 
   var notches = copy start, total = given.total(start)
   loop {
     decreases release - total
-    invariant is_setting(given, notches) and is_at_most(start, notches)
+    invariant is_between(given, bounds, notches) and is_at_most(start, notches)
     invariant total == target_rules.total(given, notches) and total <= release
     invariant release > target_rules.total(given, start) or notches == start
 
@@ -124,19 +134,17 @@ fn opened(given: Given, bounds: Bounds, start: [Notch], release: Limit) -> List<
     gate = fitting.min_by(i => rank(notches, i)) else return notches
     spec before = notches
     notches[gate] += 1
-    proof step_gives_setting(given, bounds, before, gate, 1, notches)
+    proof step_stays_between(given, bounds, before, gate, 1, notches)
     total += given.gates[gate].flow_per_notch
   }
 }
 
 fn closed(given: Given, bounds: Bounds, start: [Notch], release: Limit) -> List<Notch> {
-  proved require are_bounds(given, bounds)
-    and is_setting(given, start)
-    and given.limits.neighbor_gap > 0
+  proved require is_between(given, bounds, start) and given.limits.neighbor_gap > 0
   proved require target_rules.total(given, bounds.least)
     <= release
     < target_rules.total(given, start)
-  claim is_setting(given, result) and is_at_most(result, start)
+  claim is_between(given, bounds, result) and is_at_most(result, start)
   claim target_rules.is_close_below(given, release, target_rules.total(given, result))
 
   var notches = copy start, total = given.total(start)
@@ -149,14 +157,14 @@ fn closed(given: Given, bounds: Bounds, start: [Notch], release: Limit) -> List<
       else panic("only the least setting has no gate to close")
     spec before = notches
     notches[gate] -= 1
-    proof step_gives_setting(given, bounds, before, gate, -1, notches)
+    proof step_stays_between(given, bounds, before, gate, -1, notches)
     total -= given.gates[gate].flow_per_notch
   }
 
   notches
 }
 
-// The gates that could take a step of 1 or -1 alone, and still give a setting.
+// The gates that could take a step of 1 or -1 alone, and stay within the bounds and the gap.
 fn movable(given: Given, bounds: Bounds, notches: [Notch], step: Int) -> List<Size> {
   proved require is_within(notches, bounds) and (step == 1 or step == -1)
   claim every i in result { can_step(given, bounds, notches, i, step) }

@@ -64,12 +64,30 @@ pub spec fn total(given: Given, notches: [Notch]) -> Int {
 }
 
 pub spec fn meets_release(given: Given, release: Int, targets: [Notch]) -> Bool {
-  is_setting(given, targets)
+  is_within_limits(given, targets)
     and is_close_below(given, release, total(given, targets))
     and goes_one_way(given, release, targets)
+    and closes_none_too_far(given, targets)
+    and (is_setting(given, targets) or rules_out_settings(given, release))
 }
 
-// Rule 10 in NOTES.md.
+// Rule 14 in NOTES.md. A free gate that starts below its keep_open doesn't close at all.
+pub spec fn closes_none_too_far(given: Given, targets: [Notch]) -> Bool {
+  targets.size == given.gates.size and every i, gate in given.gates {
+    if is_free(gate, given.limits) { targets[i] >= min(gate.present, gate.keep_open) }
+  }
+}
+
+// Every setting would pass the release, against rule 10, or break rule 12.
+pub spec fn rules_out_settings(given: Given, release: Int) -> Bool {
+  every notches: List<Notch> {
+    if is_setting(given, notches) {
+      total(given, notches) > release or not goes_one_way(given, release, notches)
+    }
+  }
+}
+
+// Rule 10.
 pub spec fn is_close_below(given: Given, release: Int, flow: Int) -> Bool {
   flow <= release
     and if given.limits.neighbor_gap == 0 {
@@ -110,4 +128,13 @@ pub proof fn never_passes_top(given: Given, asked: Request, stages: [Stage], don
   require answers(given, asked) and rules.is_safe(asked, stages)
   require done <= stages.size and i < given.gates.size
   claim given.gates[i].present + rules.travel(stages[..done], i) <= given.gates[i].top_notch
+}
+
+// **No harm.** No stage of a release that closes a free gate leaves it below its keep_open.
+pub proof fn stays_open(given: Given, asked: Request, stages: [Stage], done: Size, i: Size) {
+  require answers(given, asked) and rules.is_safe(asked, stages)
+  require done < stages.size and i < given.gates.size
+  require given.release is not none and is_free(given.gates[i], given.limits)
+  claim rules.shift(stages[done], i) >= 0
+    or given.gates[i].present + rules.travel(stages[..done + 1], i) >= given.gates[i].keep_open
 }

@@ -5,6 +5,22 @@ spec fn is_at_most(low: [Notch], high: [Notch]) -> Bool {
   low.size == high.size and every i in 0..low.size { low[i] <= high[i] }
 }
 
+// The bounds keep the gap, and so do these notches between them.
+spec fn is_between(given: Given, bounds: Bounds, notches: [Notch]) -> Bool {
+  gap = given.limits.neighbor_gap
+  notches.size == given.gates.size
+    and is_within(notches, bounds)
+    and keeps_gap(notches, gap)
+    and keeps_gap(bounds.least, gap)
+    and keeps_gap(bounds.greatest, gap)
+}
+
+spec fn is_nearest(given: Given, bounds: Bounds, notches: [Notch]) -> Bool {
+  is_between(given, bounds, notches) and every i, gate in given.gates {
+    notches[i] == min(max(gate.present, bounds.least[i]), bounds.greatest[i])
+  }
+}
+
 spec fn can_step(given: Given, bounds: Bounds, notches: [Notch], i: Int, step: Int) -> Bool {
   gap = given.limits.neighbor_gap
   0 <= i < notches.size
@@ -31,7 +47,34 @@ proof fn totals_are_within(given: Given, bounds: Bounds) {
   }
 }
 
-proof fn step_gives_setting(
+// Unless a given target moves a gate, lifting the present notches to the least gives a setting.
+proof fn none_has_to_close(given: Given, bounds: Bounds) {
+  require are_bounds(given, bounds)
+  require keeps_gap(target_rules.present(given), given.limits.neighbor_gap)
+  claim target_rules.moves_by_hand(given)
+    or is_at_most(target_rules.present(given), bounds.greatest)
+
+  lifted =
+    range_list(0, given.gates.size).map(i => Notch(max(given.gates[i].present, bounds.least[i])))
+  prove target_rules.moves_by_hand(given) or is_setting(given, lifted)
+}
+
+// If a gate has to be lifted, every setting opens one, and one that closes none is at least
+// `start`.
+proof fn lifting_breaks_a_rule(given: Given, bounds: Bounds, start: [Notch], release: Int) {
+  require are_bounds(given, bounds) and is_nearest(given, bounds, start)
+  require not target_rules.moves_by_hand(given) and release < target_rules.total(given, start)
+  claim is_at_most(bounds.least, target_rules.present(given))
+    or target_rules.rules_out_settings(given, release)
+
+  prove every notches: List<Notch> {
+    if is_setting(given, notches) and target_rules.goes_one_way(given, release, notches) {
+      is_at_most(bounds.least, target_rules.present(given)) or is_at_most(start, notches)
+    }
+  }
+}
+
+proof fn step_stays_between(
   given: Given,
   bounds: Bounds,
   before: [Notch],
@@ -39,20 +82,20 @@ proof fn step_gives_setting(
   step: Int,
   after: [Notch],
 ) {
-  require are_bounds(given, bounds) and is_setting(given, before)
+  require is_between(given, bounds, before)
   require can_step(given, bounds, before, gate, step) and (step == 1 or step == -1)
   require after.size == before.size
   require every i in 0..before.size {
     after[i] == before[i] + if i == gate { step } else { 0 }
   }
 
-  claim is_setting(given, after)
+  claim is_between(given, bounds, after)
   claim target_rules.total(given, after)
     == target_rules.total(given, before) + step * given.gates[gate].flow_per_notch
 }
 
 proof fn some_gate_can_step(given: Given, bounds: Bounds, notches: [Notch], step: Int) {
-  require are_bounds(given, bounds) and is_setting(given, notches)
+  require is_between(given, bounds, notches)
   require given.limits.neighbor_gap > 0 and (step == 1 or step == -1)
   claim notches == far_end(bounds, step)
     or any i in 0..notches.size { can_step(given, bounds, notches, i, step) }
@@ -66,7 +109,7 @@ proof fn some_gate_can_step(given: Given, bounds: Bounds, notches: [Notch], step
 // A gate that's short of its bound can only be blocked by a neighbor that's further behind, and
 // which is then short of its own.
 proof fn follow_blockers(given: Given, bounds: Bounds, notches: [Notch], step: Int, gate: Int) {
-  require are_bounds(given, bounds) and is_setting(given, notches)
+  require is_between(given, bounds, notches)
   require given.limits.neighbor_gap > 0 and (step == 1 or step == -1)
   require 0 <= gate < notches.size and notches[gate] != far_end(bounds, step)[gate]
   claim any i in 0..notches.size { can_step(given, bounds, notches, i, step) }
