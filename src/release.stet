@@ -124,6 +124,8 @@ fn opened(given: Given, bounds: Bounds, start: [Notch], release: Limit) -> List<
   var notches = copy start, total = given.total(start)
   loop {
     decreases release - total
+
+    // Each notch stays within the bounds and the gap, and nothing closes.
     invariant is_between(given, bounds, notches) and is_at_most(start, notches)
     invariant total == target_rules.total(given, notches) and total <= release
     invariant release > target_rules.total(given, start) or notches == start

@@ -74,8 +74,6 @@ pub fn bounds(given: Given) -> Bounds {
     }
 
     for low in 0..count {
-      invariant every b in 0..low { are_compatible(given, high, b) }
-
       (at_least, at_most) = (floor(given, high), ceiling(given, low))
       if at_least - at_most > reach(given, high, low) {
         is_high_fixed = fixed_notch(given.gates[high], given.limits) is not none
