@@ -48,11 +48,11 @@
 - `--out` may not name the request's own file.
 - The request is judged before `--out` is looked at. So one that has no order exits with 1, whatever
   `--out` names.
-- A `null` for `release`, `target`, `top_notch` or `keep_open` is refused, and isn't taken as leaving
-  it out.
+- A `null` for `release`, `target`, `top_notch` or `keep_open` is refused, and isn't taken as
+  leaving it out.
 - A `keep_open` above its `top_notch` is refused even on a fixed gate, or without a release.
-- A release below the least total is refused even if it's the present flow, as when all the gates are
-  shut and one has a `keep_open`.
+- A release below the least total is refused even if it's the present flow, as when all the gates
+  are shut and one has a `keep_open`.
 - If every gate is fixed, there's one setting, so the release has to be exactly its total.
 - With a `neighbor_gap` of 0, gates are free even if one notch of them all exceeds `flow_change`. So
   the totals in a refusal count those notches, and a release that would move the gates is refused

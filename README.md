@@ -31,6 +31,8 @@ The request lists the gates from the left bank. This is examples/flood.json:
 - `flow_per_notch` is what each notch of that gate passes: 1 to 1,000,000 m³/s.
 - `top_notch`, which any gate may have, is its fully open notch. It's 999 by default, and a
   `present` or `target` above it is a wrong request.
+- `keep_open`, which any gate may have, is the lowest notch that a release may close it to. It's
+  from 0, the default, to the gate's `top_notch`. See "Keeping a bay open".
 - All numbers are whole. The order format holds 1 to 64 gates, with notches from 0 to 999.
 
 In its order, stage 1 opens the first two gates by two notches, and stage 2 closes the last by four.
@@ -85,8 +87,9 @@ saved, one line goes to standard error, with the total, the release and every ga
 
 A gate is *fixed* at its target if it has one. Without one, it's fixed at its present notch if it's
 out of service, or if one notch of it exceeds `flow_change`. The others are *free*. A *setting*
-gives every gate a notch from 0 to its top, with fixed gates at theirs and neighbors within
-`neighbor_gap`. Its *total* is the flow that it passes. The targets are found like this:
+gives every free gate a notch from its `keep_open` to its top, with fixed gates at theirs and
+neighbors within `neighbor_gap`. Its *total* is the flow that it passes. The targets are found like
+this:
 1. Start from the setting in which every free gate is nearest its present notch.
 2. If its total is below the release, open one notch at a time. Of the gates whose next notch still
    gives a setting and doesn't pass the release, take the lowest. Ties go to the gate nearest the
@@ -103,6 +106,25 @@ A release exits with 1 for the first of these that applies:
 - It's below every setting's total, or above them all. The message gives the least and the greatest,
   as in `700 to 1100`.
 - It would move the gates, `neighbor_gap` is 0, and one notch of them all exceeds `flow_change`.
+
+## Keeping a bay open
+A low release shuts the bank bays first. To keep one running, give it a `keep_open`. Its neighbors
+stay within `neighbor_gap` of it, and it opens further with the rest. Say that five gates of 100 a
+notch stand at 4, with a `neighbor_gap` of 2, and the first has `"keep_open": 3`. A release of 500
+gets the targets 3 1 1 0 0, and one of 399 is refused, since the least is 400.
+
+A fixed gate stays fixed whatever its `keep_open`, so the field changes no order without a release.
+
+A free gate may stand below its `keep_open`, as when all the gates are shut, and step 1 then lifts
+it. **But it can stay below, or even shut, if the release doesn't cover that lift.** Unless a given
+target moves a gate, a release never opens a gate to lower the flow or closes one to raise it, and
+the present flow moves nothing. So if no given target moves a gate, and step 1's total is above a
+release that's within reach, the steps start from the present notches instead:
+- Above the present flow, step 2 opens gates only as far as step 1 would have.
+- Below it, step 3 closes gates only as far as the least setting. One that's below that stays put.
+
+If those five gates stand at 0 2 2 2 2, a release of 700 gets 0 2 2 2 1, one of 900 gets 1 2 2 2 2,
+and it takes 1100 to get 3 2 2 2 2.
 
 ## Balance
 The gates that have to open are a *bank* if they all have the same number of notches to go, and one
@@ -136,10 +158,14 @@ smaller share of its change in flow.
   A bank's records also keep the three rules under "Balance" (src/balance.stet). The text is a whole
   order with only one reading, and its stage numbers fit their five digits. No gate goes above its
   top notch.
-- **A release is met** (src/target_rules.stet). Its order ends at a setting whose total isn't above
-  the release, and is short by less than one notch of the largest gate, or of all gates together if
-  `neighbor_gap` is 0. Unless a given target moves a gate, a release above the present flow closes
-  no gate, one below it opens none, and the present flow itself moves nothing.
+- **A release is met** (src/target_rules.stet). Its order leaves fixed gates at their notches. It
+  ends at a total that isn't above the release, and is short by less than one notch of the largest
+  gate, or of all gates together if `neighbor_gap` is 0. Unless a given target moves a gate, a
+  release above the present flow closes no gate, one below it opens none, and the present flow
+  itself moves nothing.
+- **A bay is kept open.** No stage of a release closes a free gate to below its `keep_open`. Every
+  free gate ends at its `keep_open` or above, unless every setting would pass the release or break
+  the last rule above.
 - **If there's an order, you get one.** The planner always finishes, never panics, and refuses a
   request only if no order keeps the first four rules, even one that takes gates the long way round.
   Exit 1 means just that. For a release, it means that it's out of reach, or that no targets which
@@ -169,7 +195,10 @@ and that nothing is written unless it has passed.
 - That the C replay plays an order as the format says, against a model, and that the format matches
   the old writer's byte for byte.
 - The request's field names, ranges and defaults, and what each message says.
-- Which of the settings that meet a release is chosen, against a slow model of the three steps.
+- Which of the targets that meet a release are chosen, against a slow model of the three steps. That
+  includes how far a gate is lifted when it can't reach its `keep_open`.
+- That `keep_open` changes no order without a release, and that requests without it get the answers
+  that they did before, on examples.
 - Which of a release's refusals comes first, what its line on standard error says, and that its
   targets get the same order by hand.
 - How gates that aren't a bank are grouped, on examples.
