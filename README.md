@@ -60,7 +60,8 @@ After 1, 2 or 4 no order is printed, and a file that's already at `--out` is lef
 A copy of the command that has lost the rest of out/ can't start. It says so, and exits with 2.
 
 An `--out` in /dev, such as /dev/stdout or /dev/fd/3, is written directly, so it can be cut short
-as printing can. A run that's killed while it saves may leave a hidden temporary file behind.
+as printing can. But a separate pipe, such as a named pipe, `>(command)` or one on /dev/fd/3, is
+refused with exit 3. A run that's killed while it saves may leave a hidden temporary file behind.
 
 ## A total release
 With `release`, the total flow wanted in m³/s, gates may leave out `target`. This is
@@ -158,22 +159,25 @@ smaller share of its change in flow.
   A bank's records also keep the three rules under "Balance" (src/balance.stet). The text is a whole
   order with only one reading, and its stage numbers fit their five digits. No gate goes above its
   top notch.
-- **A release is met** (src/target_rules.stet). Its order leaves fixed gates at their notches. It
-  ends at a total that isn't above the release, and is short by less than one notch of the largest
-  gate, or of all gates together if `neighbor_gap` is 0. Unless a given target moves a gate, a
-  release above the present flow closes no gate, one below it opens none, and the present flow
-  itself moves nothing.
-- **A bay is kept open.** No stage of a release closes a free gate to below its `keep_open`. Every
-  free gate ends at its `keep_open` or above, unless every setting would pass the release or break
-  the last rule above.
-- **If there's an order, you get one.** The planner always finishes, never panics, and refuses a
-  request only if no order keeps the first four rules, even one that takes gates the long way round.
-  Exit 1 means just that. For a release, it means that it's out of reach, or that no targets which
-  meet it have such an order. The cause that src/obstacle.stet or src/settings.stet finds is true of
-  the gates it names, and the range that src/release.stet finds is the least and the greatest total.
-  Once the command has started, exit 2 means that the command line or the REQUEST file was refused
-  or couldn't be read, and exit 4 that the old replay refused or misreported a right order. No
-  index, sum or conversion in the Stet code can fail.
+- **An order ends at or below its release** (src/target_rules.stet), though the flow may be above it
+  on the way. It ends short by less than one notch of the dam's largest gate, fixed or free, or of
+  all gates together if `neighbor_gap` is 0. Other targets may come closer. Fixed gates end at their
+  notches.
+- **A release moves gates one way,** unless a target that you gave moves a gate. A release above the
+  present flow closes no gate, one below it opens none, and the present flow itself moves nothing.
+- **A release never closes a free gate to below its `keep_open`,** at any stage. One that starts
+  below is lifted to it or above, unless every setting would exceed the release or break the one-way
+  rule. **Then it can stay below, or shut, with exit 0.** See "Keeping a bay open".
+- **If there's an order, you get one.** Exit 1 means that no order keeps the first four rules under
+  "What's written is right", even one that takes gates the long way round. For a release, it means
+  that it's out of reach, or that no targets which keep its rules above have such an order.
+- **A refusal is true.** Its cause is true of the gates that it names, and its range is the least
+  and the greatest total of any setting. Putting those into words is only tested.
+- **A failure is put down to the right thing.** Once the command has started, exit 2 means that the
+  command line or the REQUEST file was refused or couldn't be read. Exit 4 means that the old replay
+  refused or misreported a right order.
+- **The planner always finishes, and never panics.** No index, sum or conversion in the Stet code
+  can fail.
 - **The exit code tells what was written.** Apart from a call for help, exit 0 means that exactly
   one order was written. Before exit 1, 2 or 4, no file is changed and no order is printed. Exit 3
   means that the one attempt failed, which for a save includes looking at the `--out` file.
