@@ -55,6 +55,28 @@ test "a gate that's below its keep_open closes no further, and is the first to o
   expect targets(given, 1000) == [3, 3, 4]
 }
 
+// A free dam with a gap of 2, and a keep_open for each gate.
+fn kept_dam(present: [Notch], keep_open: [Notch]) -> Given {
+  var given = free_dam(present, 2)
+  for i, notch in keep_open { given.gates[i].keep_open = notch }
+  given
+}
+
+test "if a release can't lift every bay, the one that adds the least flow goes first" {
+  expect targets(kept_dam([0, 2, 2, 0, 0], [1, 0, 0, 0, 3]), 500) == [1, 2, 2, 0, 0]
+  expect targets(kept_dam([0, 0, 2, 2, 2, 1, 0], [3, 0, 0, 0, 0, 0, 2]), 1000)
+    == [1, 0, 2, 2, 2, 1, 2]
+}
+
+test "of two bays whose lifts add the same flow, the left goes first" {
+  expect targets(kept_dam([0, 2, 2, 2, 0], [2, 0, 0, 0, 2]), 900) == [2, 2, 2, 2, 1]
+}
+
+test "a bay is lifted part of the way before its neighbor opens" {
+  expect targets(kept_dam([0, 0, 1, 1, 1, 0, 0], [3, 0, 0, 0, 0, 0, 0]), 400)
+    == [1, 0, 1, 1, 1, 0, 0]
+}
+
 test "if a given target moves a gate, the others close to lift one to its keep_open" {
   var given = given_dam([0, 2, 2, 2, 2], [none, none, none, none, 1], 2, 1000)
   given.gates[0].keep_open = 3
