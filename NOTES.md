@@ -29,8 +29,10 @@
     below it opens none, and asking for the present flow moves nothing.
 13. The order for a release is exactly the one that its targets get when I give them by hand.
 14. A release never closes a free gate to below its `keep_open`. It ends with every free gate at its
-    `keep_open` or above, unless rules 10 and 12 leave no way to get it there.
-15. A request without `keep_open` gets the answer that it got before there was such a field.
+    `keep_open` or above, unless rules 10 and 12 leave no way to get them all there.
+15. If a higher release could get some gate up to its `keep_open`, within rules 10 and 12, at least
+    one gets there.
+16. A request without `keep_open` gets the answer that it got before there was such a field.
 
 ## Other rules
 - If the present openings already break the neighbor limit, the request is refused, even if one

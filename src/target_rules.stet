@@ -69,6 +69,7 @@ pub spec fn meets_release(given: Given, release: Int, targets: [Notch]) -> Bool 
     and goes_one_way(given, release, targets)
     and closes_none_too_far(given, targets)
     and (is_setting(given, targets) or rules_out_settings(given, release))
+    and (lifts_a_bay(given, targets) or rules_out_lifts(given, release))
 }
 
 // Rule 14 in NOTES.md. A free gate that starts below its keep_open doesn't close at all.
@@ -82,6 +83,22 @@ pub spec fn closes_none_too_far(given: Given, targets: [Notch]) -> Bool {
 pub spec fn rules_out_settings(given: Given, release: Int) -> Bool {
   every notches: List<Notch> {
     if is_setting(given, notches) {
+      total(given, notches) > release or not goes_one_way(given, release, notches)
+    }
+  }
+}
+
+// Some free gate that starts below its keep_open ends at it or above.
+pub spec fn lifts_a_bay(given: Given, notches: [Notch]) -> Bool {
+  notches.size == given.gates.size and any i, gate in given.gates {
+    is_free(gate, given.limits) and gate.present < gate.keep_open <= notches[i]
+  }
+}
+
+// Rule 15. Any targets that lift a bay would pass the release, or break rule 12.
+pub spec fn rules_out_lifts(given: Given, release: Int) -> Bool {
+  every notches: List<Notch> {
+    if is_within_limits(given, notches) and lifts_a_bay(given, notches) {
       total(given, notches) > release or not goes_one_way(given, release, notches)
     }
   }
