@@ -121,7 +121,11 @@ it. **But it can stay below, or even shut, if the release doesn't cover that lif
 target moves a gate, a release never opens a gate to lower the flow or closes one to raise it, and
 the present flow moves nothing. So if no given target moves a gate, and step 1's total is above a
 release that's within reach, the steps start from the present notches instead:
-- Above the present flow, step 2 opens gates only as far as step 1 would have.
+- Above the present flow, the bays go first. To *lift* a gate is to open it, and others only as far
+  as `neighbor_gap` needs. Of the free gates below their `keep_open`, take the one whose lift to it
+  adds the least flow, with ties to the left. Lift it as far toward it as the release allows,
+  perhaps not at all, and repeat with the rest. Step 2 then opens gates only as far as step 1 would
+  have.
 - Below it, step 3 closes gates only as far as the least setting. One that's below that stays put.
 
 If those five gates stand at 0 2 2 2 2, a release of 700 gets 0 2 2 2 1, one of 900 gets 1 2 2 2 2,

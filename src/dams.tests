@@ -152,3 +152,24 @@ pub fn small_given(seed: u64) -> Given {
 
   Given { limits: Limits { neighbor_gap: gap, flow_change: [3, 7, 12, 40][rng.below(4)] }, gates }
 }
+
+// Three to five unlike gates with the notches 0 to 4, and no targets. Most of the low ones stand
+// below their keep_open, so that many releases are within reach but don't cover every lift.
+pub fn given_with_low_bays(seed: u64) -> Given {
+  var rng = random.new(seed), gates = List<GivenGate>(), present = rng.below(3)
+  gap = 1 + rng.below(3)
+  for _ in 0..3 + rng.below(3) {
+    is_low = present < 2 and rng.below(4) > 0
+    gates.push(GivenGate {
+      present,
+      flow_per_notch: [1, 2, 2, 3, 7][rng.below(5)],
+      out_of_service: rng.below(12) == 0,
+      top_notch: 4,
+      keep_open: if is_low { present + 1 + rng.below(3) } else { 0 },
+    })
+
+    present = (present + rng.below(2 * gap + 1) - gap).clamp(0, 4)
+  }
+
+  Given { limits: Limits { neighbor_gap: gap, flow_change: 40 }, gates }
+}

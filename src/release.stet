@@ -52,7 +52,7 @@ pub fn targets(given: Given, release: Limit) -> List<Notch> {
 }
 
 // If `start` has lifted a gate to its keep_open, closing from there would open some gates and close
-// others, against rule 12 in NOTES.md. So this goes from the present notches: up toward `start`, or
+// others, against rule 12 in NOTES.md. So this goes from the present notches: up, bays first, or
 // down toward the least setting. If no gate was lifted, that's the same as closing from `start`.
 fn one_way_targets(given: Given, bounds: Bounds, start: [Notch], release: Limit) -> List<Notch> {
   proved require are_bounds(given, bounds) and is_nearest(given, bounds, start)
@@ -73,10 +73,47 @@ fn one_way_targets(given: Given, bounds: Bounds, start: [Notch], release: Limit)
   prove is_between(given, eased, present)
   proof lifting_breaks_a_rule(given, bounds, start, release)
   if given.total(present) <= release {
-    opened(given, eased, present, release)
+    opened(given, eased, bays_lifted(given, present, release), release)
   } else {
     closed(given, eased, present, release)
   }
+}
+
+// Lifts each free gate that's below its keep_open as far toward it as the release allows. The one
+// that takes the least flow to get there goes first, so if any can get there, that one does.
+fn bays_lifted(given: Given, present: [Notch], release: Limit) -> List<Notch> {
+  var notches = copy present, waiting = low_bays(given)
+  loop {
+    bay = waiting.min_by(i => given.total(lifted(given, notches, i, given.gates[i].keep_open)))
+      else return notches
+    waiting.retain(i => i != bay)
+    notches = lifted_within(given, notches, bay, release)
+  }
+}
+
+// The free gates that stand below their keep_open, from the left.
+fn low_bays(given: Given) -> List<Size> {
+  var found = List<Size>()
+  for i, gate in given.gates {
+    is_free = settings.fixed_notch(gate, given.limits) is none
+    if is_free and gate.present < gate.keep_open { found.push(i) }
+  }
+
+  found
+}
+
+fn lifted_within(given: Given, notches: [Notch], bay: Size, release: Limit) -> List<Notch> {
+  for notch in reverse 1..=given.gates[bay].keep_open {
+    raised = lifted(given, notches, bay, notch)
+    if given.total(raised) <= release { return raised }
+  }
+
+  copy notches
+}
+
+// Opens a gate to `notch`, and the others only as far as the gap needs.
+fn lifted(given: Given, notches: [Notch], bay: Size, notch: Notch) -> List<Notch> {
+  List.filled_by(notches.size, i => max(notches[i], notch - settings.reach(given, bay, i)))
 }
 
 // Gates that take each notch together stop at the highest that doesn't pass the release, whether

@@ -1,4 +1,4 @@
-import ./dams { given_dam, small_given }
+import ./dams { given_dam, given_with_low_bays, small_given }
 import ./settings { Conflict }
 import ./slow_model
 
@@ -95,7 +95,15 @@ test "the widest gap and the largest release overflow nothing" {
 
 test "every release gets the targets or the refusal that the slow model gives" (seed: u64) {
   set_time_limit(120s)
-  given = small_given(seed)
+  compare_with_model(small_given(seed))
+}
+
+test "so does every release for a dam with several bays below their keep_open" (seed: u64) {
+  set_time_limit(120s)
+  compare_with_model(given_with_low_bays(seed))
+}
+
+fn compare_with_model(given: Given) {
   listed = slow_model.all_settings(given)
   totals = listed.map(setting => slow_model.total(given, setting))
   (some(least), some(greatest)) = (totals.min(), totals.max()) else {

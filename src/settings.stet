@@ -133,7 +133,7 @@ fn ceiling(given: Given, i: Size) -> Notch {
 }
 
 // Returns none for a free gate.
-fn fixed_notch(gate: GivenGate, limits: Limits) -> Notch? {
+pub fn fixed_notch(gate: GivenGate, limits: Limits) -> Notch? {
   if gate.target is some(target) { return target }
   if gate.out_of_service or gate.flow_per_notch > limits.flow_change { return gate.present }
   none
@@ -141,7 +141,7 @@ fn fixed_notch(gate: GivenGate, limits: Limits) -> Notch? {
 
 // How many notches apart two gates can be, by way of those between them. A gap that's wider than a
 // gate's whole travel allows nothing more, and could overflow.
-fn reach(given: Given, a: Size, b: Size) -> Int {
+pub fn reach(given: Given, a: Size, b: Size) -> Int {
   require a < given.gates.size and b < given.gates.size
 
   min(given.limits.neighbor_gap, max_notch) * (a - b).abs()

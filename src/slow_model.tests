@@ -51,7 +51,39 @@ pub fn targets(given: Given, settings: [List<Int>], release: Int) -> List<Int> {
     eased.gates[i].top_notch = start[i]
   }
 
-  take_steps(eased, given.gates.map(gate => Int(gate.present)), release)
+  present = given.gates.map(gate => Int(gate.present))
+  is_higher = release > total(given, present)
+  take_steps(eased, if is_higher { lift_bays(given, present, release) } else { present }, release)
+}
+
+fn lift_bays(given: Given, present: [Int], release: Int) -> List<Int> {
+  var notches = copy present, taken = List<Int>()
+  loop {
+    var cheapest: Int? = none, least_added = 0
+    for i, gate in given.gates {
+      if fixed_at(given, i) is not none or notches[i] >= gate.keep_open or taken.has(i) { continue }
+      added = total(given, lift(given, notches, i, gate.keep_open)) - total(given, notches)
+      if cheapest is none or added < least_added { (cheapest, least_added) = (i, added) }
+    }
+
+    bay = cheapest else return notches
+    taken.push(bay)
+    while notches[bay] < given.gates[bay].keep_open {
+      next = lift(given, notches, bay, notches[bay] + 1)
+      if total(given, next) > release { break }
+      notches = next
+    }
+  }
+}
+
+// Opens the gate, and then works outward, opening each that's left too far below its neighbor.
+fn lift(given: Given, start: [Int], gate: Int, notch: Int) -> List<Int> {
+  var notches = copy start
+  notches[gate] = notch
+  gap = given.limits.neighbor_gap
+  for i in gate + 1..notches.size { notches[i] = max(notches[i], notches[i - 1] - gap) }
+  for i in reverse 0..gate { notches[i] = max(notches[i], notches[i + 1] - gap) }
+  notches
 }
 
 fn keeps_rule_12(given: Given, release: Int, notches: [Int]) -> Bool {
