@@ -77,6 +77,15 @@ test "a bay is lifted part of the way before its neighbor opens" {
     == [1, 0, 1, 1, 1, 0, 0]
 }
 
+test "what's too little for a large bay goes to the other gates" {
+  var given = kept_dam([0, 2, 2, 2, 2], [1, 0, 0, 0, 0])
+  given.gates[0].flow_per_notch = 1000
+  expect targets(given, 1700) == [0, 2, 4, 6, 5]
+
+  given.gates[3].top_notch = 3
+  expect targets(given, 1700) == [0, 2, 4, 3, 5]
+}
+
 test "if a given target moves a gate, the others close to lift one to its keep_open" {
   var given = given_dam([0, 2, 2, 2, 2], [none, none, none, none, 1], 2, 1000)
   given.gates[0].keep_open = 3
