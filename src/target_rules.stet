@@ -70,6 +70,9 @@ pub spec fn meets_release(given: Given, release: Int, targets: [Notch]) -> Bool 
     and closes_none_too_far(given, targets)
     and (is_setting(given, targets) or rules_out_settings(given, release))
     and (lifts_a_bay(given, targets) or rules_out_lifts(given, release))
+    and (moves_by_hand(given)
+      or release < total(given, present(given))
+      or leaves_no_room(given, release, targets))
 }
 
 // Rule 14 in NOTES.md. A free gate that starts below its keep_open doesn't close at all.
@@ -95,13 +98,33 @@ pub spec fn lifts_a_bay(given: Given, notches: [Notch]) -> Bool {
   }
 }
 
-// Rule 15. Any targets that lift a bay would pass the release, or break rule 12.
+// Rule 15.
 pub spec fn rules_out_lifts(given: Given, release: Int) -> Bool {
   every notches: List<Notch> {
-    if is_within_limits(given, notches) and lifts_a_bay(given, notches) {
-      total(given, notches) > release or not goes_one_way(given, release, notches)
+    if lifts_a_bay(given, notches) { not could_end_at(given, release, notches) }
+  }
+}
+
+// Rule 16.
+pub spec fn leaves_no_room(given: Given, release: Int, targets: [Notch]) -> Bool {
+  every notches: List<Notch> {
+    every gate in 0..targets.size {
+      if is_one_higher(notches, targets, gate) { not could_end_at(given, release, notches) }
     }
   }
+}
+
+pub spec fn is_one_higher(notches: [Notch], targets: [Notch], gate: Int) -> Bool {
+  notches.size == targets.size and every i in 0..targets.size {
+    notches[i] == targets[i] + if i == gate { 1 } else { 0 }
+  }
+}
+
+// These notches are within the limits and the release, and keep rule 12.
+pub spec fn could_end_at(given: Given, release: Int, notches: [Notch]) -> Bool {
+  is_within_limits(given, notches)
+    and total(given, notches) <= release
+    and goes_one_way(given, release, notches)
 }
 
 // Rule 10.
