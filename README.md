@@ -124,8 +124,8 @@ release that's within reach, the steps start from the present notches instead:
 - Above the present flow, the bays go first. To *lift* a gate is to open it, and others only as far
   as `neighbor_gap` needs. Of the free gates below their `keep_open`, take the one whose lift to it
   adds the least flow, with ties to the left. Lift it as far toward it as the release allows,
-  perhaps not at all, and repeat with the rest. Step 2 then opens gates only as far as step 1 would
-  have.
+  perhaps not at all, and repeat with the rest. Step 2 then spends what's left on any free gate,
+  within the gap and its top notch.
 - Below it, step 3 closes gates only as far as the least setting. One that's below that stays put.
 
 If those five gates stand at 0 2 2 2 2, a release of 700 gets 0 2 2 2 1, one of 900 gets 1 2 2 2 2,

@@ -67,7 +67,7 @@ fn one_way_targets(given: Given, bounds: Bounds, start: [Notch], release: Limit)
   present = given.gates.map(gate => Notch(gate.present))
   eased = Bounds {
     least: List.filled_by(present.size, i => min(present[i], bounds.least[i])),
-    greatest: start,
+    greatest: bounds.greatest,
   }
 
   prove is_between(given, eased, present)

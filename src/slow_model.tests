@@ -42,13 +42,11 @@ pub fn targets(given: Given, settings: [List<Int>], release: Int) -> List<Int> {
   by_steps = take_steps(given, start, release)
   if keeps_rule_12(given, release, by_steps) { return by_steps }
 
-  // The steps start from the present notches instead. No gate opens past where they would have
-  // started, or closes below its least.
+  // The steps start from the present notches instead. No gate closes below its least.
   var eased = copy given
   for i, gate in given.gates {
     least = settings.map(setting => setting[i]).min() else panic("there's a setting")
     eased.gates[i].keep_open = min(gate.present, least)
-    eased.gates[i].top_notch = start[i]
   }
 
   present = given.gates.map(gate => Int(gate.present))
