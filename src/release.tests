@@ -1,4 +1,5 @@
 import ./dams { given_dam, given_with_low_bays, small_given }
+import ./request { NotchFlow }
 import ./settings { Conflict }
 import ./slow_model
 
@@ -28,6 +29,29 @@ test "opening passes over a gate that's too large, but closing doesn't" {
   given.gates[0].present = 2
   given.gates[1].present = 1
   expect targets(given, 799) == [1, 1]
+}
+
+// A free dam with a gap of 2, and a flow for each gate's notch.
+fn unlike_dam(present: [Notch], flows: [NotchFlow]) -> Given {
+  var given = free_dam(present, 2)
+  for i, flow in flows { given.gates[i].flow_per_notch = flow }
+  given
+}
+
+test "a lower release reopens what fits, but takes no gate above where it began" {
+  expect targets(unlike_dam([1, 1, 3, 3], [100, 350, 100, 350]), 300) == [1, 0, 2, 0]
+  expect targets(unlike_dam([1, 1], [100, 350]), 300) == [1, 0]
+}
+
+test "if every notch would cut below the release, the smallest gate closes" {
+  expect targets(unlike_dam([1, 1, 1], [10, 10, 1000]), 1019) == [0, 1, 1]
+  expect targets(unlike_dam([1, 2, 1], [10, 10, 1000]), 1029) == [1, 1, 1]
+}
+
+test "if a given target moves a gate, none reopens above where step 3 began" {
+  var given = unlike_dam([1, 1, 0], [100, 350, 10])
+  given.gates[2].target = 1
+  expect targets(given, 310) == [1, 0, 1]
 }
 
 test "with a gap of 0, the gates take each notch together" {
