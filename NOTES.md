@@ -32,8 +32,8 @@
     `keep_open` or above, unless rules 10 and 12 leave no way to get them all there.
 15. If a higher release could get some gate up to its `keep_open`, within rules 10 and 12, at least
     one gets there.
-16. Unless a target that I gave moves a gate, or I lower the flow, no free gate could end a notch
-    higher within my limits, my release and rule 12.
+16. Unless a target that I gave moves a gate, no free gate could end a notch higher within my
+    limits, my release and rule 12.
 17. A request without `keep_open` gets the answer that it got before there was such a field.
 
 ## Other rules

@@ -70,9 +70,7 @@ pub spec fn meets_release(given: Given, release: Int, targets: [Notch]) -> Bool 
     and closes_none_too_far(given, targets)
     and (is_setting(given, targets) or rules_out_settings(given, release))
     and (lifts_a_bay(given, targets) or rules_out_lifts(given, release))
-    and (moves_by_hand(given)
-      or release < total(given, present(given))
-      or leaves_no_room(given, release, targets))
+    and (moves_by_hand(given) or leaves_no_room(given, release, targets))
 }
 
 // Rule 14 in NOTES.md. A free gate that starts below its keep_open doesn't close at all.
