@@ -34,7 +34,6 @@
     one gets there.
 16. Unless a target that I gave moves a gate, no free gate could end a notch higher within my
     limits, my release and rule 12.
-17. A request without `keep_open` gets the answer that it got before there was such a field.
 
 ## Other rules
 - If the present openings already break the neighbor limit, the request is refused, even if one

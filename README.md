@@ -95,11 +95,18 @@ this:
 2. If its total is below the release, open one notch at a time. Of the gates whose next notch still
    gives a setting and doesn't pass the release, take the lowest. Ties go to the gate nearest the
    middle of the dam, then to the left. Stop when there's none.
-3. If it's above, close one notch at a time. Of the gates whose closing still gives a setting, take
-   the highest. Ties go to the gate furthest from the middle, then to the right. Stop once the total
-   is at or below the release.
+3. If it's above:
+   - Close one notch at a time. Of the gates whose closing still gives a setting and doesn't take
+     the total below the release, take the highest. Ties go to the gate furthest from the middle,
+     then to the right.
+   - When there's none, and the total is still above, close one more. Of the gates that can close,
+     take the one with the least `flow_per_notch`, and among equals go by the same order.
+   - Then reopen what fits by step 2, taking no gate above where step 3 began.
 
 With a `neighbor_gap` of 0, all gates take each of those notches together.
+
+**Other targets may still come closer to the release.** If two gates of 200 and 300 a notch stand
+at 2 2, with a `neighbor_gap` of 2, a release of 600 gets 1 1 and passes 500, though 0 2 passes 600.
 
 A release exits with 1 for the first of these that applies:
 - The present notches or a given target already rule out every order.
@@ -205,8 +212,7 @@ and that nothing is written unless it has passed.
 - The request's field names, ranges and defaults, and what each message says.
 - Which of the targets that meet a release are chosen, against a slow model of the three steps. That
   includes how far a gate is lifted when it can't reach its `keep_open`.
-- That `keep_open` changes no order without a release, and that requests without it get the answers
-  that they did before, on examples.
+- That `keep_open` changes no order without a release, on examples.
 - Which of a release's refusals comes first, what its line on standard error says, and that its
   targets get the same order by hand.
 - How gates that aren't a bank are grouped, on examples.

@@ -178,6 +178,8 @@ fn opened(given: Given, bounds: Bounds, start: [Notch], release: Limit) -> List<
   }
 }
 
+// Closes the notches that don't cut below the release, and then the smallest if one more is needed.
+// That can leave room for others, which reopen.
 fn closed(given: Given, bounds: Bounds, start: [Notch], release: Limit) -> List<Notch> {
   proved require is_between(given, bounds, start) and given.limits.neighbor_gap > 0
   proved require target_rules.total(given, bounds.least)
@@ -192,7 +194,10 @@ fn closed(given: Given, bounds: Bounds, start: [Notch], release: Limit) -> List<
     invariant total == target_rules.total(given, notches)
 
     proof some_gate_can_step(given, bounds, notches, -1)
-    gate = movable(given, bounds, notches, -1).max_by(i => rank(notches, i))
+    closable = movable(given, bounds, notches, -1)
+    fitting = closable.filter(i => given.gates[i].flow_per_notch <= total - release)
+    gate = fitting.max_by(i => rank(notches, i))
+      else closable.max_by(i => (-given.gates[i].flow_per_notch, rank(notches, i)))
       else panic("only the least setting has no gate to close")
     spec before = notches
     notches[gate] -= 1
@@ -200,7 +205,7 @@ fn closed(given: Given, bounds: Bounds, start: [Notch], release: Limit) -> List<
     total -= given.gates[gate].flow_per_notch
   }
 
-  notches
+  opened(given, Bounds { least: bounds.least, greatest: start }, notches, release)
 }
 
 // The gates that could take a step of 1 or -1 alone, and stay within the bounds and the gap.

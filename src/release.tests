@@ -20,7 +20,7 @@ test "the highest gate closes first, then the one furthest from the middle, then
   expect targets(free_dam([1, 1, 1, 1], 2), 100) == [0, 1, 0, 0]
 }
 
-test "opening passes over a gate that's too large, but closing doesn't" {
+test "opening and closing pass over a gate that's too large" {
   var given = free_dam([0, 0], 3)
   given.gates[0].flow_per_notch = 350
   expect targets(given, 300) == [0, 3]
@@ -28,7 +28,8 @@ test "opening passes over a gate that's too large, but closing doesn't" {
 
   given.gates[0].present = 2
   given.gates[1].present = 1
-  expect targets(given, 799) == [1, 1]
+  expect targets(given, 700) == [2, 0]
+  expect targets(given, 799) == [2, 0]
 }
 
 // A free dam with a gap of 2, and a flow for each gate's notch.
@@ -46,6 +47,10 @@ test "a lower release reopens what fits, but takes no gate above where it began"
 test "if every notch would cut below the release, the smallest gate closes" {
   expect targets(unlike_dam([1, 1, 1], [10, 10, 1000]), 1019) == [0, 1, 1]
   expect targets(unlike_dam([1, 2, 1], [10, 10, 1000]), 1029) == [1, 1, 1]
+}
+
+test "other targets may come closer, as README.md says" {
+  expect targets(unlike_dam([2, 2], [200, 300]), 600) == [1, 1]
 }
 
 test "if a given target moves a gate, none reopens above where step 3 began" {

@@ -97,21 +97,50 @@ fn keeps_rule_12(given: Given, release: Int, notches: [Int]) -> Bool {
 }
 
 fn take_steps(given: Given, start: [Int], release: Int) -> List<Int> {
-  var notches = copy start
-  is_opening = total(given, notches) < release
-  while is_opening or total(given, notches) > release {
-    var best: Int? = none
-    for i in 0..notches.size {
-      next = stepped(given, notches, i, if is_opening { 1 } else { -1 })
-      if not is_setting(given, next) or (is_opening and total(given, next) > release) { continue }
-      if best is some(other) and not is_preferred(notches, i, other, is_opening) { continue }
-      best = i
-    }
+  if total(given, start) > release { return step_3(given, start, release) }
+  step_2(given, start, given.gates.map(gate => Int(gate.top_notch)), release)
+}
 
-    notches = stepped(given, notches, best else break, if is_opening { 1 } else { -1 })
+fn step_2(given: Given, start: [Int], highest: [Int], release: Int) -> List<Int> {
+  var notches = copy start
+  loop {
+    gate = next_gate(given, notches, 1, i => {
+      notches[i] < highest[i] and total(given, stepped(given, notches, i, 1)) <= release
+    })
+
+    notches = stepped(given, notches, gate else return notches, 1)
+  }
+}
+
+fn step_3(given: Given, start: [Int], release: Int) -> List<Int> {
+  var notches = copy start
+  loop {
+    gate =
+      next_gate(given, notches, -1, i => total(given, stepped(given, notches, i, -1)) >= release)
+    notches = stepped(given, notches, gate else break, -1)
   }
 
-  notches
+  if total(given, notches) > release {
+    flows = given.gates.map(gate => Int(gate.flow_per_notch))
+    smallest = flows.sorted()
+      .filter_map(flow => next_gate(given, notches, -1, i => flows[i] == flow))
+      .first()
+    notches = stepped(given, notches, smallest else panic("a gate can close"), -1)
+  }
+
+  step_2(given, notches, start, release)
+}
+
+// Of the allowed gates whose step gives a setting, returns the one that goes first.
+fn next_gate(given: Given, notches: [Int], step: Int, is_allowed: fn(Int) -> Bool) -> Int? {
+  var best: Int? = none
+  for i in 0..notches.size {
+    if not is_setting(given, stepped(given, notches, i, step)) or not is_allowed(i) { continue }
+    if best is some(other) and not is_preferred(notches, i, other, step > 0) { continue }
+    best = i
+  }
+
+  best
 }
 
 // The setting that no other beats at any gate.
