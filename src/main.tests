@@ -385,6 +385,34 @@ test "keep_open changes no order for a request without a release" with scenarios
   })
 }
 
+fn low(number: Int, notch: Int, keep_open: Int) -> Text {
+  "warning: gate {number} ends at {notch}, below its keep_open of {keep_open}"
+}
+
+test "a bay that a lower release leaves shut is warned of, after the release line" with scenarios {
+  with_tool(() => {
+    expect run_release(2, 1000, 700, [gate(0, kept_open(3))] + List.filled(4, gate(2)))
+      == released(
+        "release 700 of 700, targets 0 2 2 2 1\nwarning: gate 1 ends at 0, below its keep_open of 3",
+        ["SPILLWAY 05", "FROM 000 002 002 002 002", "00001 -1 ....X", "END 00001"],
+      )
+  })
+}
+
+test "a bay that's shut by hand is warned of, once the order is printed or saved" with scenarios {
+  order = "SPILLWAY 03\nFROM 004 002 002\n00001 -4 X..\nEND 00001\n"
+  gates = [gate(4, kept_open(3) + `"target": 0, `)] + List.filled(2, gate(2, `"target": 2, `))
+  limits = `{"limits": {"neighbor_gap": 2, "flow_change": 1000}, `
+  with_tool(() => {
+    write_file("r.json", limits + "\"gates\": [{gates.join(", ")}]}")
+    expect run_command("r.json") == CommandResult { stdout: order, stderr: "{low(1, 0, 3)}\n" }
+    expect run_command("r.json --out order") == CommandResult { stderr: "{low(1, 0, 3)}\n" }
+    expect read_file("order") == order
+    expect run_command("r.json --out missing/order")
+      == refused(3, `can't write the order: "missing/order": no such file or folder`)
+  })
+}
+
 // A replay that disagrees with the planner, as it would if either had a bug.
 type FaultyReplay = refuses | stops_short | turns_back
 
