@@ -34,6 +34,7 @@
     one gets there.
 16. Unless a target that I gave moves a gate, no free gate could end a notch higher within my
     limits, my release and rule 12.
+17. I'm warned of every gate that my order leaves below its `keep_open`.
 
 ## Other rules
 - If the present openings already break the neighbor limit, the request is refused, even if one

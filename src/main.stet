@@ -119,6 +119,9 @@ fn main() -> u8 {
   claim if result is 1 | 2 | 4 { io.save never called and io.write_stdout never called }
   claim never uses Exit except [cli.read]
 
+  // **I'm warned of every gate that my order leaves below its keep_open.**
+  claim if result == 0 { has_warned() }
+
   // **If there's an order, I get one,** unless the input, the output or the old replay is at fault.
   claim if result == 1 { has_no_order() }
   claim if result == 2 { is_input_bad() }

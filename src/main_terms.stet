@@ -43,6 +43,18 @@ spec fn is_out_file(path: Path) -> Bool {
   }
 }
 
+// Rule 17 in NOTES.md.
+spec fn has_warned() -> Bool {
+  any targets.settle(given) returned asked {
+    is_answer(given, asked) and every i in 0..given.gates.size {
+      (notch, keep_open) = (asked.gates[i].target, given.gates[i].keep_open)
+      notch >= keep_open or any io.print_error(line) returned _ {
+        line == "warning: gate {i + 1} ends at {notch}, below its keep_open of {keep_open}"
+      }
+    }
+  }
+}
+
 spec fn has_no_order() -> Bool {
   any request.parse(source) returned given {
     is_request_file(source) and target_rules.has_no_order(given)
