@@ -1,13 +1,5 @@
 # Notes
 
-## Open questions
-1. May a gate that stands below its `keep_open` be lifted against rule 12? It's taken that it may
-   not, since the ticket doesn't name that rule. Take five gates of 100 a notch at 0 2 2 2 2, a
-   `neighbor_gap` of 2 and a `keep_open` of 3 on the first. The ticket's steps give 3 1 1 1 1 for a
-   release of 700, which opens a gate to lower the flow, and 3 2 2 1 1 for 900, which closes two to
-   raise it. They get 0 2 2 2 1 and 1 2 2 2 2 instead, so **the bay can stay below its `keep_open`,
-   or shut, with exit 0.** Refusing them would break rule 7.
-
 ## Rules that must always hold
 1. Replaying my order takes every gate from its present notch to exactly its target: the one that
    I gave, or the one that was worked out from my release.
@@ -61,4 +53,5 @@
 - With a `neighbor_gap` of 0, gates are free even if one notch of them all exceeds `flow_change`. So
   the totals in a refusal count those notches, and a release that would move the gates is refused
   because they can't move together. That cause comes first only if a given target moves a gate.
-- If the line with the targets can't be written to standard error, the exit code is still 0.
+- If the line with the targets, or a warning, can't be written to standard error, the exit code is
+  still 0.

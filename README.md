@@ -123,6 +123,12 @@ gets the targets 3 1 1 0 0, and one of 399 is refused, since the least is 400.
 
 A fixed gate stays fixed whatever its `keep_open`, so the field changes no order without a release.
 
+Once an order is printed or saved, standard error gets a line for each gate that ends below its
+`keep_open`, from the left and counting from 1. That goes for fixed gates too, and without a
+release. The lines follow any release line, and the exit code is still 0.
+
+    warning: gate 1 ends at 0, below its keep_open of 3
+
 A free gate may stand below its `keep_open`, as when all the gates are shut, and step 1 then lifts
 it. **But it can stay below, or even shut, if the release doesn't cover that lift.** Unless a given
 target moves a gate, a release never opens a gate to lower the flow or closes one to raise it, and

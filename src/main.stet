@@ -37,7 +37,7 @@ claim before io.write_stdout(_) {
   any cli.read<Options> returned options { options.out is none }
 }
 
-// **Targets are only reported for an order that was written.**
+// **Targets and warnings are only reported for an order that was written.**
 claim before io.print_error(_) { io.save returned _ or io.write_stdout returned _ }
 
 // Writes a staged order that takes a dam's gates from their present openings to their targets.
@@ -99,6 +99,20 @@ fn run(options: Options) {
   }
 
   if targets.summary(given, asked) is some(line) { io.print_error(line) }
+  warn_of_low_gates(given, asked)
+}
+
+fn warn_of_low_gates(given: Given, asked: Request) {
+  require asked.gates.size == given.gates.size
+
+  for i, gate in given.gates {
+    notch = asked.gates[i].target
+    if notch < gate.keep_open {
+      io.print_error(
+        "warning: gate {i + 1} ends at {notch}, below its keep_open of {gate.keep_open}"
+      )
+    }
+  }
 }
 
 fn no_order(reason: Str) -> Failure {

@@ -335,7 +335,7 @@ test "a fixed gate may end below its keep_open" with scenarios {
     + [gate(2, kept_open(2) + `"target": 0, `)]
   with_tool(() => {
     expect run_release(2, 1000, 1100, gates)
-      == released("release 1100 of 1100, targets 2 3 4 2 0", [
+      == released("release 1100 of 1100, targets 2 3 4 2 0\n{low(1, 2, 4)}\n{low(5, 0, 2)}", [
         "SPILLWAY 05",
         "FROM 002 002 002 002 002",
         "00001 +1 ..X..",
@@ -381,7 +381,9 @@ test "a keep_open above its gate's top notch is refused" with scenarios {
 test "keep_open changes no order for a request without a release" with scenarios {
   with_tool(() => {
     write_file("kept.json", flood.replace(`"present"`, `"keep_open": 9, "present"`))
-    expect run_command("kept.json") == CommandResult { stdout: flood_order }
+    warnings = [low(1, 6, 9), low(2, 6, 9), low(3, 5, 9), low(4, 2, 9), low(5, 0, 9)]
+    expect run_command("kept.json")
+      == CommandResult { stdout: flood_order, stderr: warnings.join("\n") + "\n" }
   })
 }
 
@@ -410,6 +412,76 @@ test "a bay that's shut by hand is warned of, once the order is printed or saved
     expect read_file("order") == order
     expect run_command("r.json --out missing/order")
       == refused(3, `can't write the order: "missing/order": no such file or folder`)
+  })
+}
+
+test "a higher release lifts the bays that it can, and warns of the rest" with scenarios {
+  two_bays = [gate(0, kept_open(1)), gate(2), gate(2), gate(0), gate(0, kept_open(3))]
+  one_bay = [gate(0, kept_open(3)), gate(0), gate(1), gate(1), gate(1), gate(0), gate(0)]
+  far_bays = [
+    gate(0, kept_open(3)),
+    gate(0),
+    gate(2),
+    gate(2),
+    gate(2),
+    gate(1),
+    gate(0, kept_open(2)),
+  ]
+  large_bay = [gate(0, kept_open(1)).replace("100", "1000")] + List.filled(4, gate(2))
+  with_tool(() => {
+    expect run_release(2, 1000, 500, two_bays)
+      == released("release 500 of 500, targets 1 2 2 0 0\n{low(5, 0, 3)}", [
+        "SPILLWAY 05",
+        "FROM 000 002 002 000 000",
+        "00001 +1 X....",
+        "END 00001",
+      ])
+
+    expect run_release(2, 1000, 400, one_bay)
+      == released("release 400 of 400, targets 1 0 1 1 1 0 0\n{low(1, 1, 3)}", [
+        "SPILLWAY 07",
+        "FROM 000 000 001 001 001 000 000",
+        "00001 +1 X......",
+        "END 00001",
+      ])
+
+    expect run_release(2, 1000, 1000, far_bays)
+      == released("release 1000 of 1000, targets 1 0 2 2 2 1 2\n{low(1, 1, 3)}", [
+        "SPILLWAY 07",
+        "FROM 000 000 002 002 002 001 000",
+        "00001 +1 ......X",
+        "00002 +1 X.....X",
+        "END 00002",
+      ])
+
+    expect run_release(2, 1000, 1700, large_bay)
+      == released("release 1700 of 1700, targets 0 2 4 6 5\n{low(1, 0, 1)}", [
+        "SPILLWAY 05",
+        "FROM 000 002 002 002 002",
+        "00001 +2 ...XX",
+        "00002 +2 ..XX.",
+        "00003 +1 ....X",
+        "END 00003",
+      ])
+  })
+}
+
+test "a lower release of unlike gates keeps the river running" with scenarios {
+  mixed = [gate(1), gate(1).replace("100", "350"), gate(3), gate(3).replace("100", "350")]
+  one_large = ["10", "10", "1000"].map(flow => gate(1).replace("100", flow))
+  with_tool(() => {
+    expect run_release(2, 1000, 300, mixed) == released("release 300 of 300, targets 1 0 2 0", [
+      "SPILLWAY 04",
+      "FROM 001 001 003 003",
+      "00001 -1 .XXX",
+      "00002 -2 ...X",
+      "END 00002",
+    ])
+
+    expect run_release(2, 1000, 1019, one_large)
+      == released("release 1010 of 1019, targets 0 1 1", [
+        "SPILLWAY 03", "FROM 001 001 001", "00001 -1 X..", "END 00001",
+      ])
   })
 }
 

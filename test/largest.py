@@ -54,7 +54,8 @@ def check_release(name, gates, gap, flow_limit, release):
     answer = run({"limits": limits, "release": release, "gates": gates})
     seconds = time.monotonic() - started
 
-    totals, listed = answer.stderr.split(", targets ")
+    summary, *warnings = answer.stderr.splitlines()
+    totals, listed = summary.split(", targets ")
     targets = [int(word) for word in listed.split()]
     flows = [gate["flow_per_notch"] for gate in gates]
     total = sum(flow * target for flow, target in zip(flows, targets))
@@ -63,6 +64,12 @@ def check_release(name, gates, gap, flow_limit, release):
 
     for gate, target in zip(gates, targets):
         assert target >= min(gate["present"], gate.get("keep_open", 0)), name
+
+    assert warnings == [
+        f"warning: gate {number} ends at {target}, below its keep_open of {gate['keep_open']}"
+        for number, (gate, target) in enumerate(zip(gates, targets), 1)
+        if target < gate.get("keep_open", 0)
+    ], name
 
     by_hand = [{"target": target, **gate} for gate, target in zip(gates, targets)]
     assert run({"limits": limits, "gates": by_hand}).stdout == answer.stdout, name
@@ -105,6 +112,13 @@ def main():
         kept[0]["keep_open"] = TOP
         name = f"a bay kept open, from {present} to about {notches}"
         assert check_release(name, kept, 15, 5_000_000, notches * sum(huge))[0] == first, name
+
+    # Half the gates are shut bays, and the release covers the lifts of only some of them.
+    bays = dam([0, TOP] * (GATES // 2), mixed)
+    for bay in bays[::2]:
+        bay["keep_open"] = TOP
+    release = TOP * (sum(mixed[1::2]) + sum(mixed[::2]) // 2)
+    assert TOP in check_release("many shut bays", bays, TOP, 5_000_000, release)[::2]
 
 
 main()

@@ -47,3 +47,16 @@ diff expected out
 echo 'release 800 of 850, targets 4 4' | diff - err
 "$PROGRAM" release.json > out 2> /dev/full
 diff expected out
+
+# The same goes for a warning, whether standard error is full, closed or has lost its reader.
+sed 's/"target": 4/"target": 4, "keep_open": 5/' possible.json > low.json
+expect_exit 0 "$PROGRAM" low.json
+echo 'warning: gate 1 ends at 4, below its keep_open of 5' | diff - err
+"$PROGRAM" low.json > out 2> /dev/full
+diff expected out
+"$PROGRAM" low.json > out 2>&-
+diff expected out
+mkfifo pipe
+exec 4<> pipe 5> pipe 4<&-
+"$PROGRAM" low.json > out 2>&5
+diff expected out
