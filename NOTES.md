@@ -27,6 +27,7 @@
 16. Unless a target that I gave moves a gate, no free gate could end a notch higher within my
     limits, my release and rule 12.
 17. I'm warned of every gate that my order leaves below its `keep_open`.
+18. An order never erases a log that I give as a descriptor, such as `--out /dev/fd/3 3>>log`.
 
 ## Other rules
 - If the present openings already break the neighbor limit, the request is refused, even if one
