@@ -59,9 +59,14 @@ legacy/orders.h describes the format.
 After 1, 2 or 4 no order is printed, and a file that's already at `--out` is left as it was.
 A copy of the command that has lost the rest of out/ can't start. It says so, and exits with 2.
 
-An `--out` in /dev, such as /dev/stdout or /dev/fd/3, is written directly, so it can be cut short
+An ordinary `--out` file is replaced. A run that's killed while it saves may leave a hidden
+temporary file behind.
+
+With a descriptor, as in `--out /dev/fd/3 3>>log` or `--out /dev/stdout >>log`, **the order is added
+after what the log holds.** Any `--out` in /dev is written directly, so the order can be cut short
 as printing can. But a separate pipe, such as a named pipe, `>(command)` or one on /dev/fd/3, is
-refused with exit 3. A run that's killed while it saves may leave a hidden temporary file behind.
+refused with exit 3. So is a link to a descriptor, or its name in /proc, and the log is left as it
+was.
 
 ## A total release
 With `release`, the total flow wanted in m³/s, gates may leave out `target`. This is

@@ -6,6 +6,7 @@ must only panic explicitly
 part main_terms
 
 import cli
+import file_details
 import io
 import json
 import system
@@ -25,20 +26,22 @@ import ./targets
 // keep every rule for the request in the REQUEST file, both as the format reads them and as the old
 // replay has played them.
 claim before io.save(_, bytes) { may_be_written(bytes) }
+claim before file_details.append(_, bytes, _) { may_be_written(bytes) }
 claim before io.write_stdout(bytes) { may_be_written(bytes) }
-claim never uses files except [files.read, io.save]
+claim never uses files except [files.read, io.save, file_details.append]
 claim never uses Stdout except [io.write_stdout, cli.read, cli.report]
 
-// **It goes where it was asked to,** by a save that survives a power cut, and never over the
-// request.
+// **It goes where it was asked to,** and never over the request. A file is replaced by a save that
+// survives a power cut, and a descriptor is added to.
 claim before io.save(path, _, is_durable) { is_durable and is_out_file(path) }
+claim before file_details.append(path, _, _) { is_out_file(path) }
 
 claim before io.write_stdout(_) {
   any cli.read<Options> returned options { options.out is none }
 }
 
 // **Targets and warnings are only reported for an order that was written.**
-claim before io.print_error(_) { io.save returned _ or io.write_stdout returned _ }
+claim before io.print_error(_) { has_written() }
 
 // Writes a staged order that takes a dam's gates from their present openings to their targets.
 data Options {
@@ -72,7 +75,15 @@ fn write_order(options: Options, order: Str) {
     fail Failure { trouble: :bad_input, message: "--out would overwrite the request" }
   }
 
+  if is_descriptor(out.text()) { return file_details.append(out.path(), order, 0o666) }
   io.save(out.path(), order)
+}
+
+// Such a name stands for a file that the shell has opened, which `io.save` would empty unless it's
+// standard output or standard error. It refuses the other ways there, such as a link or a "..".
+fn is_descriptor(path: Str) -> Bool {
+  names = path.split('/').filter(name => name != "" and name != ".")
+  path.starts_with("/") and names is ["dev", "fd", _] | ["dev", "stdin"]
 }
 
 fn run(options: Options) {
@@ -127,10 +138,13 @@ fn main() -> u8 {
   // **The exit code tells what was written:** one order for 0, one attempt that failed for 3, and
   // no attempt for 1, 2 or 4. Only a call for help ends the program without returning from here.
   claim result <= 4
-  claim io.save.calls.size + io.write_stdout.calls.size <= 1
-  claim (result == 0) == (io.save returned _ or io.write_stdout returned _)
+  claim io.save.calls.size + file_details.append.calls.size + io.write_stdout.calls.size <= 1
+  claim (result == 0) == has_written()
   claim (result == 3) == has_write_failed()
-  claim if result is 1 | 2 | 4 { io.save never called and io.write_stdout never called }
+  claim if result is 1 | 2 | 4 {
+    io.save never called and file_details.append never called and io.write_stdout never called
+  }
+
   claim never uses Exit except [cli.read]
 
   // **I'm warned of every gate that my order leaves below its keep_open.**

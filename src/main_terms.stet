@@ -71,11 +71,18 @@ spec fn is_input_bad() -> Bool {
   }
 }
 
+spec fn has_written() -> Bool {
+  io.write_stdout returned _ or io.save returned _ or file_details.append returned _
+}
+
 // A save begins by looking at the --out file, to see that it isn't the request.
 spec fn has_write_failed() -> Bool {
-  io.write_stdout failed _ or io.save failed _ or any cli.read<Options> returned options {
-    options.out is some(out) and io.is_same_file(options.request.path(), out.path()) failed _
-  }
+  io.write_stdout failed _
+    or io.save failed _
+    or file_details.append failed _
+    or any cli.read<Options> returned options {
+      options.out is some(out) and io.is_same_file(options.request.path(), out.path()) failed _
+    }
 }
 
 // The old replay refused a right order, or reported other openings than the order says.
