@@ -4,7 +4,7 @@ part proofs/release
 import ./old_orders { Notch }
 import ./request { Given, Limit }
 import ./settings { Bounds, are_bounds, is_within }
-import ./target_rules { is_setting, keeps_gap }
+import ./target_rules { is_setting, is_within_limits, keeps_gap }
 
 // The release is below every setting's total, or above them all.
 pub data OutOfReach { release: Limit, least: Int, greatest: Int }
@@ -46,6 +46,8 @@ pub fn targets(given: Given, release: Limit) -> List<Notch> {
   if given.limits.neighbor_gap == 0 { return level_targets(given, bounds, release) }
 
   start = nearest_setting(given, bounds)
+  proof none_is_above_greatest(given, bounds)
+  proof only_opens(given, release)
   if given.total(start) <= release { return opened(given, bounds, start, release) }
   if given.gates.any(gate => gate.must_move()) { return closed(given, bounds, start, release) }
   one_way_targets(given, bounds, start, release)
@@ -72,6 +74,8 @@ fn one_way_targets(given: Given, bounds: Bounds, start: [Notch], release: Limit)
 
   prove is_between(given, eased, present)
   proof lifting_breaks_a_rule(given, bounds, start, release)
+  proof none_is_above_greatest(given, bounds)
+  proof only_opens(given, release)
   if given.total(present) <= release {
     opened(given, eased, bays_lifted(given, present, release), release)
   } else {
@@ -82,8 +86,25 @@ fn one_way_targets(given: Given, bounds: Bounds, start: [Notch], release: Limit)
 // Lifts each free gate that's below its keep_open as far toward it as the release allows. The one
 // that takes the least flow to get there goes first, so if any can get there, that one does.
 fn bays_lifted(given: Given, present: [Notch], release: Limit) -> List<Notch> {
+  proved require present == target_rules.present(given) and can_lift_from(given, present)
+  proved require target_rules.total(given, present) <= release
+  proved require not target_rules.moves_by_hand(given)
+  claim is_raised(given, present, result) and target_rules.total(given, result) <= release
+  claim target_rules.lifts_a_bay(given, result) or target_rules.rules_out_lifts(given, release)
+
   var notches = copy present, waiting = low_bays(given)
   loop {
+    decreases waiting.size
+    invariant is_raised(given, present, notches) and target_rules.total(given, notches) <= release
+    invariant every i in waiting { is_low_bay(given, i) }
+
+    // The first lift gets a bay there, unless none can get there.
+    invariant target_rules.lifts_a_bay(given, notches)
+      or target_rules.rules_out_lifts(given, release)
+      or (notches == present
+        and every i in 0..notches.size { waiting.has(i) or not is_low_bay(given, i) })
+
+    proof some_lift_fits(given, release)
     bay = waiting.min_by(i => given.total(lifted(given, notches, i, given.gates[i].keep_open)))
       else return notches
     waiting.retain(i => i != bay)
@@ -93,6 +114,9 @@ fn bays_lifted(given: Given, present: [Notch], release: Limit) -> List<Notch> {
 
 // The free gates that stand below their keep_open, from the left.
 fn low_bays(given: Given) -> List<Size> {
+  claim every i in result { is_low_bay(given, i) }
+  claim every i in 0..given.gates.size { result.has(i) or not is_low_bay(given, i) }
+
   var found = List<Size>()
   for i, gate in given.gates {
     is_free = settings.fixed_notch(gate, given.limits) is none
@@ -103,8 +127,17 @@ fn low_bays(given: Given) -> List<Size> {
 }
 
 fn lifted_within(given: Given, notches: [Notch], bay: Size, release: Limit) -> List<Notch> {
-  for notch in reverse 1..=given.gates[bay].keep_open {
+  proved require can_lift_from(given, notches) and is_low_bay(given, bay)
+  proved require target_rules.total(given, notches) <= release
+  claim is_raised(given, notches, result) and target_rules.total(given, result) <= release
+  claim result[bay] >= given.gates[bay].keep_open or not lift_fits(given, notches, bay, release)
+
+  keep_open = given.gates[bay].keep_open
+  for notch in reverse 1..keep_open + 1 {
+    invariant notch > keep_open or not lift_fits(given, notches, bay, release)
+
     raised = lifted(given, notches, bay, notch)
+    proof lift_keeps_limits(given, notches, bay, notch)
     if given.total(raised) <= release { return raised }
   }
 
@@ -113,6 +146,8 @@ fn lifted_within(given: Given, notches: [Notch], bay: Size, release: Limit) -> L
 
 // Opens a gate to `notch`, and the others only as far as the gap needs.
 fn lifted(given: Given, notches: [Notch], bay: Size, notch: Notch) -> List<Notch> {
+  require notches.size == given.gates.size and bay < notches.size
+
   List.filled_by(notches.size, i => max(notches[i], notch - settings.reach(given, bay, i)))
 }
 
@@ -133,6 +168,10 @@ fn level_targets(given: Given, bounds: Bounds, release: Limit) -> List<Notch> {
   prove bounds.least[0] <= notch <= bounds.greatest[0]
   level = List.filled(given.gates.size, Notch(notch))
   proof level_total(given, level)
+  prove target_rules.leaves_no_room(given, release, level) by {
+    level_leaves_no_room(given, release, level)
+  }
+
   level
 }
 
@@ -156,7 +195,7 @@ fn opened(given: Given, bounds: Bounds, start: [Notch], release: Limit) -> List<
     <= target_rules.total(given, bounds.greatest)
   claim is_between(given, bounds, result) and is_at_most(start, result)
   claim target_rules.is_close_below(given, release, target_rules.total(given, result))
-  claim release > target_rules.total(given, start) or result == start
+  claim is_full(given, release, bounds.greatest, result)
 
   var notches = copy start, total = given.total(start)
   loop {
@@ -165,11 +204,11 @@ fn opened(given: Given, bounds: Bounds, start: [Notch], release: Limit) -> List<
     // Each notch stays within the bounds and the gap, and nothing closes.
     invariant is_between(given, bounds, notches) and is_at_most(start, notches)
     invariant total == target_rules.total(given, notches) and total <= release
-    invariant release > target_rules.total(given, start) or notches == start
 
     proof some_gate_can_step(given, bounds, notches, 1)
     fitting = movable(given, bounds, notches, 1)
       .filter(i => given.gates[i].flow_per_notch <= release - total)
+    proof full_if_none_fits(given, bounds, release, notches)
     gate = fitting.min_by(i => rank(notches, i)) else return notches
     spec before = notches
     notches[gate] += 1
@@ -186,6 +225,7 @@ fn closed(given: Given, bounds: Bounds, start: [Notch], release: Limit) -> List<
     <= release
     < target_rules.total(given, start)
   claim is_between(given, bounds, result) and is_at_most(result, start)
+  claim is_full(given, release, start, result)
   claim target_rules.is_close_below(given, release, target_rules.total(given, result))
 
   var notches = copy start, total = given.total(start)

@@ -1,4 +1,4 @@
-// Why single notches always get within one of the release.
+// Why single notches always get within one of the release, and why the first lift is the best.
 part of release
 
 spec fn is_at_most(low: [Notch], high: [Notch]) -> Bool {
@@ -31,6 +31,41 @@ spec fn can_step(given: Given, bounds: Bounds, notches: [Notch], i: Int, step: I
     and (i + 1 == notches.size or (notches[i] + step - notches[i + 1]).abs() <= gap)
 }
 
+// Below `highest`, no gate could take one more notch within the gap and the release.
+spec fn is_full(given: Given, release: Int, highest: [Notch], notches: [Notch]) -> Bool {
+  every higher: List<Notch> {
+    every gate in 0..notches.size {
+      if target_rules.is_one_higher(higher, notches, gate)
+          and is_at_most(higher, highest)
+          and keeps_gap(higher, given.limits.neighbor_gap) {
+        target_rules.total(given, higher) > release
+      }
+    }
+  }
+}
+
+spec fn is_low_bay(given: Given, i: Int) -> Bool {
+  given.gates.get(i) is some(gate)
+    and target_rules.is_free(gate, given.limits)
+    and gate.present < gate.keep_open
+}
+
+// Since there's a setting, no lift needs a fixed gate to move, or any to pass its top.
+spec fn can_lift_from(given: Given, notches: [Notch]) -> Bool {
+  is_within_limits(given, notches) and any setting: List<Notch> { is_setting(given, setting) }
+}
+
+spec fn is_raised(given: Given, before: [Notch], after: [Notch]) -> Bool {
+  is_at_most(before, after) and is_within_limits(given, after)
+}
+
+spec fn lift_fits(given: Given, notches: [Notch], bay: Int, release: Int) -> Bool {
+  notches.size == given.gates.size
+    and 0 <= bay < notches.size
+    and target_rules.total(given, lifted(given, notches, bay, given.gates[bay].keep_open))
+      <= release
+}
+
 // The bound that a step of 1 or -1 goes toward.
 spec fn far_end(bounds: Bounds, step: Int) -> [Notch] {
   if step == 1 { bounds.greatest } else { bounds.least }
@@ -57,6 +92,106 @@ proof fn none_has_to_close(given: Given, bounds: Bounds) {
   lifted =
     range_list(0, given.gates.size).map(i => Notch(max(given.gates[i].present, bounds.least[i])))
   prove target_rules.moves_by_hand(given) or is_setting(given, lifted)
+}
+
+// Lifting any notches to the least gives a setting, so keep_open makes no difference to the
+// greatest.
+proof fn none_is_above_greatest(given: Given, bounds: Bounds) {
+  require are_bounds(given, bounds)
+  claim every notches: List<Notch> {
+    if is_within_limits(given, notches) { is_at_most(notches, bounds.greatest) }
+  } by {
+    raised = range_list(0, given.gates.size).map(i => Notch(max(notches[i], bounds.least[i])))
+    prove is_setting(given, raised)
+  }
+}
+
+// Opening a gate adds flow, so for the present flow, targets that close none open none either.
+proof fn only_opens(given: Given, release: Int) {
+  claim every notches: List<Notch> {
+    if is_at_most(target_rules.present(given), notches)
+        and target_rules.total(given, notches) <= release {
+      target_rules.goes_one_way(given, release, notches)
+    }
+  }
+}
+
+proof fn lift_keeps_limits(given: Given, notches: [Notch], bay: Size, notch: Notch) {
+  require can_lift_from(given, notches) and is_low_bay(given, bay)
+  require notch <= given.gates[bay].keep_open
+  claim is_raised(given, notches, lifted(given, notches, bay, notch))
+
+  prove every setting: List<Notch> {
+    if is_setting(given, setting) {
+      every i in 0..notches.size { notch - settings.reach(given, bay, i) <= setting[i] }
+    }
+  } by {
+    settings.stays_within_reach(given, setting)
+  }
+}
+
+// Any targets that get a bay to its keep_open, and close no gate, are at least that bay's lift.
+proof fn some_lift_fits(given: Given, release: Int) {
+  require not target_rules.moves_by_hand(given)
+  require target_rules.total(given, target_rules.present(given)) <= release
+  claim target_rules.rules_out_lifts(given, release) or any bay in 0..given.gates.size {
+    is_low_bay(given, bay) and lift_fits(given, target_rules.present(given), bay, release)
+  }
+
+  prove every notches: List<Notch> {
+    every bay in 0..given.gates.size {
+      if target_rules.could_end_at(given, release, notches)
+          and is_low_bay(given, bay)
+          and notches[bay] >= given.gates[bay].keep_open {
+        lift_fits(given, target_rules.present(given), bay, release)
+      }
+    }
+  } by {
+    settings.stays_within_reach(given, notches)
+    prove is_at_most(
+      lifted(given, target_rules.present(given), bay, given.gates[bay].keep_open),
+      notches,
+    )
+  }
+}
+
+proof fn full_if_none_fits(given: Given, bounds: Bounds, release: Int, notches: [Notch]) {
+  require is_between(given, bounds, notches)
+  claim is_full(given, release, bounds.greatest, notches) or any i in 0..notches.size {
+    can_step(given, bounds, notches, i, 1)
+      and given.gates[i].flow_per_notch <= release - target_rules.total(given, notches)
+  }
+
+  prove every higher: List<Notch> {
+    every gate in 0..notches.size {
+      if target_rules.is_one_higher(higher, notches, gate)
+          and is_at_most(higher, bounds.greatest)
+          and keeps_gap(higher, given.limits.neighbor_gap) {
+        can_step(given, bounds, notches, gate, 1)
+          and target_rules.total(given, higher)
+            == target_rules.total(given, notches) + given.gates[gate].flow_per_notch
+      }
+    }
+  } by {
+    step_stays_between(given, bounds, notches, gate, 1, higher)
+  }
+}
+
+proof fn level_leaves_no_room(given: Given, release: Int, level: [Notch]) {
+  require level.size == given.gates.size and keeps_gap(level, 0) and given.limits.neighbor_gap == 0
+  require target_rules.is_close_below(given, release, target_rules.total(given, level))
+  claim target_rules.leaves_no_room(given, release, level)
+
+  level_total(given, level)
+  prove every higher: List<Notch> {
+    every gate in 0..level.size {
+      if target_rules.is_one_higher(higher, level, gate) and keeps_gap(higher, 0) {
+        target_rules.total(given, higher) > release
+      }
+    }
+  } by {
+    level_total(given, higher)
+  }
 }
 
 // If a gate has to be lifted, every setting opens one, and one that closes none is at least

@@ -38,9 +38,12 @@ proof fn greatest_is_setting(given: Given, greatest: [Notch]) {
   claim is_setting(given, greatest)
 }
 
-proof fn stays_within_reach(given: Given, notches: [Notch]) {
-  require is_setting(given, notches)
-  claim every i in 0..notches.size { floor(given, i) <= notches[i] <= ceiling(given, i) }
+pub proof fn stays_within_reach(given: Given, notches: [Notch]) {
+  require target_rules.is_within_limits(given, notches)
+  claim if is_setting(given, notches) {
+    every i in 0..notches.size { floor(given, i) <= notches[i] <= ceiling(given, i) }
+  }
+
   claim every a in 0..notches.size {
     every b in 0..notches.size { (notches[a] - notches[b]).abs() <= reach(given, a, b) }
   } by {
