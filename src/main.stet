@@ -115,11 +115,9 @@ fn run(options: Options) {
 
 fn warn_of_low_gates(given: Given, asked: Request) {
   require asked.gates.size == given.gates.size
-  claim has_warned_of(given, asked, given.gates.size)
+  claim has_warned_of(given, asked)
 
   for i, gate in given.gates {
-    invariant has_warned_of(given, asked, i)
-
     notch = asked.gates[i].target
     if notch < gate.keep_open {
       io.print_error(

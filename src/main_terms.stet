@@ -46,13 +46,12 @@ spec fn is_out_file(path: Path) -> Bool {
 // Rule 17 in NOTES.md.
 spec fn has_warned() -> Bool {
   any targets.settle(given) returned asked {
-    is_answer(given, asked) and has_warned_of(given, asked, given.gates.size)
+    is_answer(given, asked) and has_warned_of(given, asked)
   }
 }
 
-// Of the first `count` gates, each that ends below its keep_open has had its line.
-spec fn has_warned_of(given: Given, asked: Request, count: Int) -> Bool {
-  count <= min(given.gates.size, asked.gates.size) and every i in 0..count {
+spec fn has_warned_of(given: Given, asked: Request) -> Bool {
+  asked.gates.size == given.gates.size and every i in 0..given.gates.size {
     (notch, keep_open) = (asked.gates[i].target, given.gates[i].keep_open)
     notch >= keep_open or any io.print_error(line) returned _ {
       line == "warning: gate {i + 1} ends at {notch}, below its keep_open of {keep_open}"

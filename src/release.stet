@@ -95,7 +95,6 @@ fn bays_lifted(given: Given, present: [Notch], release: Limit) -> List<Notch> {
   var notches = copy present, waiting = low_bays(given)
   loop {
     decreases waiting.size
-    invariant is_raised(given, present, notches) and target_rules.total(given, notches) <= release
     invariant every i in waiting { is_low_bay(given, i) }
 
     // The first lift gets a bay there, unless none can get there.
@@ -126,6 +125,7 @@ fn low_bays(given: Given) -> List<Size> {
   found
 }
 
+// Lifts a bay as far toward its keep_open as the release allows, which may be not at all.
 fn lifted_within(given: Given, notches: [Notch], bay: Size, release: Limit) -> List<Notch> {
   proved require can_lift_from(given, notches) and is_low_bay(given, bay)
   proved require target_rules.total(given, notches) <= release
@@ -168,10 +168,7 @@ fn level_targets(given: Given, bounds: Bounds, release: Limit) -> List<Notch> {
   prove bounds.least[0] <= notch <= bounds.greatest[0]
   level = List.filled(given.gates.size, Notch(notch))
   proof level_total(given, level)
-  prove target_rules.leaves_no_room(given, release, level) by {
-    level_leaves_no_room(given, release, level)
-  }
-
+  proof level_leaves_no_room(given, release, level)
   level
 }
 

@@ -172,8 +172,6 @@ proof fn full_if_none_fits(given: Given, bounds: Bounds, release: Int, notches: 
             == target_rules.total(given, notches) + given.gates[gate].flow_per_notch
       }
     }
-  } by {
-    step_stays_between(given, bounds, notches, gate, 1, higher)
   }
 }
 
@@ -182,15 +180,12 @@ proof fn level_leaves_no_room(given: Given, release: Int, level: [Notch]) {
   require target_rules.is_close_below(given, release, target_rules.total(given, level))
   claim target_rules.leaves_no_room(given, release, level)
 
-  level_total(given, level)
   prove every higher: List<Notch> {
     every gate in 0..level.size {
       if target_rules.is_one_higher(higher, level, gate) and keeps_gap(higher, 0) {
         target_rules.total(given, higher) > release
       }
     }
-  } by {
-    level_total(given, higher)
   }
 }
 

@@ -46,15 +46,5 @@ pub proof fn stays_within_reach(given: Given, notches: [Notch]) {
 
   claim every a in 0..notches.size {
     every b in 0..notches.size { (notches[a] - notches[b]).abs() <= reach(given, a, b) }
-  } by {
-    gaps_add_up(notches, min(given.limits.neighbor_gap, max_notch), min(a, b), max(a, b))
   }
-}
-
-proof fn gaps_add_up(notches: [Notch], gap: Int, left: Int, right: Int) {
-  require keeps_gap(notches, gap) and 0 <= left <= right < notches.size
-  claim (notches[right] - notches[left]).abs() <= gap * (right - left)
-  decreases right
-
-  if left < right { gaps_add_up(notches, gap, left, right - 1) }
 }
