@@ -8,7 +8,8 @@
 4. A gate that I marked out of service never moves.
 5. A gate only ever moves toward its target: never past it, and never back.
 6. I get a whole order that the old replay accepts, or nothing: never part of one. The exception is
-   printing that's cut short, which exits with 3, and the old replay refuses the part.
+   printing that's cut short, which exits with 3, and the old replay refuses the part. An `--out` in
+   /dev counts as printing.
 7. If the gates start within my limits and a safe order exists, I get one. A release also has to be
    between the least and the greatest total that the gates can be set to.
 8. Gates that all go the same distance the same way move together, in steps within a notch of each

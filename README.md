@@ -63,10 +63,10 @@ An ordinary `--out` file is replaced. A run that's killed while it saves may lea
 temporary file behind.
 
 With a descriptor, as in `--out /dev/fd/3 3>>log` or `--out /dev/stdout >>log`, **the order is added
-after what the log holds.** Any `--out` in /dev is written directly, so the order can be cut short
-as printing can. But a separate pipe, such as a named pipe, `>(command)` or one on /dev/fd/3, is
-refused with exit 3. So is a link to a descriptor, or its name in /proc, and the log is left as it
-was.
+after what the log holds.** Open it with `>>` if anything else writes to it afterwards. Any `--out`
+in /dev is written directly, so the order can be cut short as printing can. But a separate pipe,
+such as a named pipe, `>(command)` or one on /dev/fd/3, is refused with exit 3. So is a link to a
+descriptor, or its name in /proc, and the log is left as it was.
 
 ## A total release
 With `release`, the total flow wanted in m³/s, gates may leave out `target`. This is
@@ -189,7 +189,14 @@ smaller share of its change in flow.
   present flow closes no gate, one below it opens none, and the present flow itself moves nothing.
 - **A release never closes a free gate to below its `keep_open`,** at any stage. One that starts
   below is lifted to it or above, unless every setting would exceed the release or break the one-way
-  rule. **Then it can stay below, or shut, with exit 0.** See "Keeping a bay open".
+  rule. **Then it can stay below, or shut, with exit 0 and a warning.** See "Keeping a bay open".
+- **A release lifts a bay if it can.** If any targets within the limits, the release and the one-way
+  rule would get a free gate from below its `keep_open` up to it, at least one gets there.
+- **A release leaves no room for another notch,** unless a target that you gave moves a gate. No
+  free gate could end a notch higher, with the others where they are, within the limits, the release
+  and the one-way rule.
+- **You're warned of every gate that ends below its `keep_open`.** Before exit 0, its line is sent
+  to standard error, though it's lost if that can't be written.
 - **If there's an order, you get one.** Exit 1 means that no order keeps the first four rules under
   "What's written is right", even one that takes gates the long way round. For a release, it means
   that it's out of reach, or that no targets which keep its rules above have such an order.
@@ -222,7 +229,9 @@ and that nothing is written unless it has passed.
   the old writer's byte for byte.
 - The request's field names, ranges and defaults, and what each message says.
 - Which of the targets that meet a release are chosen, against a slow model of the three steps. That
-  includes how far a gate is lifted when it can't reach its `keep_open`.
+  includes which bays are lifted and how far, and what reopens when a given target moves a gate.
+- That the warnings come in order, after any release line, and for no other gate.
+- That an order for a descriptor goes after what its file holds, even with several runs at once.
 - That `keep_open` changes no order without a release, on examples.
 - Which of a release's refusals comes first, what its line on standard error says, and that its
   targets get the same order by hand.
@@ -232,4 +241,4 @@ and that nothing is written unless it has passed.
 - That a crash, a failing disk or a second run never leaves part of an order in the file.
 
 The longest possible order, of 63,936 stages, takes about four seconds. The slowest request found
-takes about fifteen: 64 gates of very unlike sizes, each going some 900 notches under tight limits.
+takes 20 to 30: 64 gates of very unlike sizes, each going some 900 notches under tight limits.
