@@ -34,7 +34,8 @@ claim never uses Stdout except [io.write_stdout, cli.read, cli.report]
 // **It goes where it was asked to,** and never over the request. A file is replaced by a save that
 // survives a power cut, and a descriptor is added to.
 claim before io.save(path, _, is_durable) { is_durable and is_out_file(path) }
-claim before file_details.append(path, _, _) { is_out_file(path) }
+claim before io.save(path, _) { not is_descriptor(path) }
+claim before file_details.append(path, _, _) { is_out_file(path) and is_descriptor(path) }
 
 claim before io.write_stdout(_) {
   any cli.read<Options> returned options { options.out is none }
@@ -75,15 +76,16 @@ fn write_order(options: Options, order: Str) {
     fail Failure { trouble: :bad_input, message: "--out would overwrite the request" }
   }
 
-  if is_descriptor(out.text()) { return file_details.append(out.path(), order, 0o666) }
+  if is_descriptor(out.path()) { return file_details.append(out.path(), order, 0o666) }
   io.save(out.path(), order)
 }
 
 // Such a name stands for a file that the shell has opened, which `io.save` would empty unless it's
 // standard output or standard error. It refuses the other ways there, such as a link or a "..".
-fn is_descriptor(path: Str) -> Bool {
-  names = path.split('/').filter(name => name != "" and name != ".")
-  path.starts_with("/") and names is ["dev", "fd", _] | ["dev", "stdin"]
+fn is_descriptor(path: Path) -> Bool {
+  text = path.display()
+  names = text.split('/').filter(name => name != "" and name != ".")
+  text.starts_with("/") and names is ["dev", "fd", _] | ["dev", "stdin"]
 }
 
 fn run(options: Options) {
