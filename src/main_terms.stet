@@ -43,7 +43,7 @@ spec fn is_out_file(path: Path) -> Bool {
   }
 }
 
-// Rule 17 in NOTES.md.
+// Every gate that the order leaves below its keep_open has had its warning.
 spec fn has_warned() -> Bool {
   any targets.settle(given) returned asked {
     is_answer(given, asked) and has_warned_of(given, asked)

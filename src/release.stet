@@ -54,7 +54,7 @@ pub fn targets(given: Given, release: Limit) -> List<Notch> {
 }
 
 // If `start` has lifted a gate to its keep_open, closing from there would open some gates and close
-// others, against rule 12 in NOTES.md. So this goes from the present notches: up, bays first, or
+// others, against the one-way rule. So this goes from the present notches: up, bays first, or
 // down toward the least setting. If no gate was lifted, that's the same as closing from `start`.
 fn one_way_targets(given: Given, bounds: Bounds, start: [Notch], release: Limit) -> List<Notch> {
   proved require are_bounds(given, bounds) and is_nearest(given, bounds, start)

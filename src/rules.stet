@@ -8,7 +8,7 @@ pub spec fn is_safe(request: Request, stages: [Stage]) -> Bool {
   keeps_limits(request, stages) and goes_straight(request.gates, stages)
 }
 
-// Rule 5 in NOTES.md. Since each gate also ends at its target, it never passes it.
+// A gate only moves toward its target. Since it also ends there, it never passes it.
 pub spec fn goes_straight(gates: [Gate], stages: [Stage]) -> Bool {
   every stage in stages {
     every i, gate in gates {
@@ -18,7 +18,8 @@ pub spec fn goes_straight(gates: [Gate], stages: [Stage]) -> Bool {
   }
 }
 
-// Rules 1 to 4 in NOTES.md. Such an order may still send a gate the long way round.
+// Every gate ends at its target, every stage keeps the neighbor and flow limits, and no gate that's
+// out of service moves. Such an order may still send a gate the long way round.
 pub spec fn keeps_limits(request: Request, stages: [Stage]) -> Bool {
   (every stage in stages { is_allowed(request, stage) })
     and always_keeps_gap(request, stages)

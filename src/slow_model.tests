@@ -1,4 +1,5 @@
-// The rules for a release, in the ticket's own words, and with no care for speed.
+// The steps for a release, as README.md gives them under "A total release" and "Keeping a bay
+// open", with no care for speed. It shares no code with release.stet or settings.stet.
 import ./old_orders { Notch }
 import ./request { Given }
 
@@ -40,7 +41,7 @@ pub fn total(given: Given, notches: [Int]) -> Int {
 pub fn targets(given: Given, settings: [List<Int>], release: Int) -> List<Int> {
   start = nearest(given, settings)
   by_steps = take_steps(given, start, release)
-  if keeps_rule_12(given, release, by_steps) { return by_steps }
+  if moves_one_way(given, release, by_steps) { return by_steps }
 
   // The steps start from the present notches instead. No gate closes below its least.
   var eased = copy given
@@ -84,7 +85,9 @@ fn lift(given: Given, start: [Int], gate: Int, notch: Int) -> List<Int> {
   notches
 }
 
-fn keeps_rule_12(given: Given, release: Int, notches: [Int]) -> Bool {
+// Unless a given target moves a gate, none closes for a higher flow or opens for a lower one, and
+// none moves for the present flow.
+fn moves_one_way(given: Given, release: Int, notches: [Int]) -> Bool {
   if given.gates.any(gate => (gate.target else gate.present) != gate.present) { return true }
 
   flow = total(given, given.gates.map(gate => Int(gate.present)))

@@ -73,14 +73,14 @@ pub spec fn meets_release(given: Given, release: Int, targets: [Notch]) -> Bool 
     and (moves_by_hand(given) or leaves_no_room(given, release, targets))
 }
 
-// Rule 14 in NOTES.md. A free gate that starts below its keep_open doesn't close at all.
+// No free gate closes to below its keep_open. One that starts below doesn't close at all.
 pub spec fn closes_none_too_far(given: Given, targets: [Notch]) -> Bool {
   targets.size == given.gates.size and every i, gate in given.gates {
     if is_free(gate, given.limits) { targets[i] >= min(gate.present, gate.keep_open) }
   }
 }
 
-// Every setting would pass the release, against rule 10, or break rule 12.
+// Every setting would exceed the release, or break the one-way rule.
 pub spec fn rules_out_settings(given: Given, release: Int) -> Bool {
   every notches: List<Notch> {
     if is_setting(given, notches) {
@@ -96,14 +96,14 @@ pub spec fn lifts_a_bay(given: Given, notches: [Notch]) -> Bool {
   }
 }
 
-// Rule 15.
+// No targets within the limits, the release and the one-way rule get a gate up to its keep_open.
 pub spec fn rules_out_lifts(given: Given, release: Int) -> Bool {
   every notches: List<Notch> {
     if lifts_a_bay(given, notches) { not could_end_at(given, release, notches) }
   }
 }
 
-// Rule 16.
+// No gate could end a notch higher, with the others where they are.
 pub spec fn leaves_no_room(given: Given, release: Int, targets: [Notch]) -> Bool {
   every notches: List<Notch> {
     every gate in 0..targets.size {
@@ -118,14 +118,15 @@ pub spec fn is_one_higher(notches: [Notch], targets: [Notch], gate: Int) -> Bool
   }
 }
 
-// These notches are within the limits and the release, and keep rule 12.
+// These notches are within the limits and the release, and keep the one-way rule.
 pub spec fn could_end_at(given: Given, release: Int, notches: [Notch]) -> Bool {
   is_within_limits(given, notches)
     and total(given, notches) <= release
     and goes_one_way(given, release, notches)
 }
 
-// Rule 10.
+// The flow doesn't exceed the release, and is short by less than one notch of the largest gate, or
+// of all the gates if they have to move together.
 pub spec fn is_close_below(given: Given, release: Int, flow: Int) -> Bool {
   flow <= release
     and if given.limits.neighbor_gap == 0 {
@@ -135,7 +136,8 @@ pub spec fn is_close_below(given: Given, release: Int, flow: Int) -> Bool {
     }
 }
 
-// Rule 12. Asking for the present flow neither closes a gate nor opens one.
+// The one-way rule. Unless a given target moves a gate, a release above the present flow closes no
+// gate, one below it opens none, and the present flow itself moves nothing.
 pub spec fn goes_one_way(given: Given, release: Int, targets: [Notch]) -> Bool {
   present_flow = total(given, present(given))
   moves_by_hand(given)

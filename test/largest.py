@@ -105,8 +105,8 @@ def main():
     hindered[50]["top_notch"] = 750
     check_release("a release around obstacles", hindered, 20, 5_000_000, 480 * sum(mixed))
 
-    # The first bay's keep_open holds up every other gate. Rule 12 keeps the last release from
-    # lifting it.
+    # The first bay's keep_open holds up every other gate. The last release doesn't lift it,
+    # since a lower release opens no gate.
     for present, notches, first in [(TOP, 550, TOP), (0, 990, TOP), (900, 550, 900)]:
         kept = dam([present] * GATES, huge)
         kept[0]["keep_open"] = TOP
