@@ -1,9 +1,10 @@
-// Works out every gate's target from a total release.
+// Works out every gate's target from a total release, by the three steps that README.md gives under
+// "A total release".
 part proofs/release
 
 import ./old_orders { Notch }
 import ./request { Given, Limit }
-import ./settings { Bounds, are_bounds, is_within }
+import ./settings { Bounds, are_bounds }
 import ./target_rules { is_setting, is_within_limits, keeps_gap }
 
 // The release is below every setting's total, or above them all.
@@ -45,42 +46,73 @@ pub fn targets(given: Given, release: Limit) -> List<Notch> {
   if not (least <= release <= greatest) { fail OutOfReach { release, least, greatest } }
   if given.limits.neighbor_gap == 0 { return level_targets(given, bounds, release) }
 
-  start = nearest_setting(given, bounds)
+  start = starting_notches(given, bounds, release)
   proof none_is_above_greatest(given, bounds)
   proof only_opens(given, release)
-  if given.total(start) <= release { return opened(given, bounds, start, release) }
-  if given.gates.any(gate => gate.must_move()) { return closed(given, bounds, start, release) }
-  one_way_targets(given, bounds, start, release)
+  if given.total(start) <= release {
+    opened(given, start, bounds.greatest, release)
+  } else {
+    lowered(given, start, bounds, release)
+  }
 }
 
-// If `start` has lifted a gate to its keep_open, closing from there would open some gates and close
-// others, against the one-way rule. So this goes from the present notches: up, bays first, or
-// down toward the least setting. If no gate was lifted, that's the same as closing from `start`.
-fn one_way_targets(given: Given, bounds: Bounds, start: [Notch], release: Limit) -> List<Notch> {
-  proved require are_bounds(given, bounds) and is_nearest(given, bounds, start)
-  proved require keeps_gap(target_rules.present(given), given.limits.neighbor_gap)
-  proved require is_at_most(target_rules.present(given), start) and given.limits.neighbor_gap > 0
-  proved require not target_rules.moves_by_hand(given)
+// With a gap of 0, the gates take each notch together. So the steps end at the highest that doesn't
+// pass the release, whether the gates open or close to it.
+fn level_targets(given: Given, bounds: Bounds, release: Limit) -> List<Notch> {
+  proved require are_bounds(given, bounds) and given.limits.neighbor_gap == 0
+  proved require keeps_gap(target_rules.present(given), 0)
   proved require target_rules.total(given, bounds.least)
     <= release
-    < target_rules.total(given, start)
+    <= target_rules.total(given, bounds.greatest)
   claim target_rules.meets_release(given, release, result)
 
-  present = given.gates.map(gate => Notch(gate.present))
-  eased = Bounds {
-    least: List.filled_by(present.size, i => min(present[i], bounds.least[i])),
-    greatest: bounds.greatest,
+  proof level_total(given, bounds.least)
+  proof level_total(given, bounds.greatest)
+  proof level_total(given, target_rules.present(given))
+  notch = release / given.gates.sum(gate => gate.flow_per_notch)
+  prove bounds.least[0] <= notch <= bounds.greatest[0]
+  level = List.filled(given.gates.size, Notch(notch))
+  proof level_total(given, level)
+  proof level_leaves_no_room(given, release, level)
+  level
+}
+
+// Step 1 starts from the nearest setting, which lifts any bay that's below its keep_open. If the
+// release doesn't cover those lifts, step 3 would close other gates to make room for them. Only a
+// given target that moves a gate lets a release go both ways like that. Otherwise the steps start
+// from the present notches, and a higher release lifts the bays that it can.
+fn starting_notches(given: Given, bounds: Bounds, release: Limit) -> List<Notch> {
+  proved require are_bounds(given, bounds)
+  proved require keeps_gap(target_rules.present(given), given.limits.neighbor_gap)
+  claim is_within_limits(given, result) and keeps_bay_rules(given, release, result)
+  claim if target_rules.moves_by_hand(given) {
+    is_setting(given, result)
+  } else {
+    is_at_most(target_rules.present(given), result)
+      and (result == target_rules.present(given) or target_rules.total(given, result) <= release)
   }
 
-  prove is_between(given, eased, present)
-  proof lifting_breaks_a_rule(given, bounds, start, release)
+  present = given.gates.map(gate => Notch(gate.present))
+  nearest = nearest_setting(given, bounds)
+  if given.gates.any(gate => gate.must_move()) { return nearest }
+  if nearest == present or given.total(nearest) <= release { return nearest }
+
+  proof lifting_breaks_a_rule(given, bounds, nearest, release)
+  if given.total(present) <= release { bays_lifted(given, present, release) } else { present }
+}
+
+fn nearest_setting(given: Given, bounds: Bounds) -> List<Notch> {
+  proved require are_bounds(given, bounds)
+  proved require keeps_gap(target_rules.present(given), given.limits.neighbor_gap)
+  claim is_setting(given, result) and is_nearest(given, bounds, result)
+  claim target_rules.moves_by_hand(given) or is_at_most(target_rules.present(given), result)
+
   proof none_is_above_greatest(given, bounds)
-  proof only_opens(given, release)
-  if given.total(present) <= release {
-    opened(given, eased, bays_lifted(given, present, release), release)
-  } else {
-    closed(given, eased, present, release)
-  }
+  prove target_rules.moves_by_hand(given) or is_within_limits(given, target_rules.present(given))
+  List.filled_by(
+    given.gates.size,
+    i => given.gates[i].present.clamp(bounds.least[i], bounds.greatest[i]),
+  )
 }
 
 // Lifts each free gate that's below its keep_open as far toward it as the release allows. The one
@@ -151,113 +183,115 @@ fn lifted(given: Given, notches: [Notch], bay: Size, notch: Notch) -> List<Notch
   List.filled_by(notches.size, i => max(notches[i], notch - settings.reach(given, bay, i)))
 }
 
-// Gates that take each notch together stop at the highest that doesn't pass the release, whether
-// they open or close to it.
-fn level_targets(given: Given, bounds: Bounds, release: Limit) -> List<Notch> {
-  proved require are_bounds(given, bounds) and given.limits.neighbor_gap == 0
-  proved require keeps_gap(target_rules.present(given), 0)
-  proved require target_rules.total(given, bounds.least)
-    <= release
-    <= target_rules.total(given, bounds.greatest)
-  claim target_rules.meets_release(given, release, result)
-
-  proof level_total(given, bounds.least)
-  proof level_total(given, bounds.greatest)
-  proof level_total(given, target_rules.present(given))
-  notch = release / given.gates.sum(gate => gate.flow_per_notch)
-  prove bounds.least[0] <= notch <= bounds.greatest[0]
-  level = List.filled(given.gates.size, Notch(notch))
-  proof level_total(given, level)
-  proof level_leaves_no_room(given, release, level)
-  level
-}
-
-fn nearest_setting(given: Given, bounds: Bounds) -> List<Notch> {
-  proved require are_bounds(given, bounds)
-  proved require keeps_gap(target_rules.present(given), given.limits.neighbor_gap)
-  claim is_setting(given, result) and is_nearest(given, bounds, result)
-  claim target_rules.moves_by_hand(given) or is_at_most(target_rules.present(given), result)
-
-  proof none_has_to_close(given, bounds)
-  List.filled_by(
-    given.gates.size,
-    i => given.gates[i].present.clamp(bounds.least[i], bounds.greatest[i]),
-  )
-}
-
-fn opened(given: Given, bounds: Bounds, start: [Notch], release: Limit) -> List<Notch> {
-  proved require is_between(given, bounds, start) and given.limits.neighbor_gap > 0
-  proved require target_rules.total(given, start)
-    <= release
-    <= target_rules.total(given, bounds.greatest)
-  claim is_between(given, bounds, result) and is_at_most(start, result)
+// Step 2 opens a notch at a time while one fits in the release, and takes no gate above `highest`.
+fn opened(given: Given, start: [Notch], highest: [Notch], release: Limit) -> List<Notch> {
+  proved require is_under(given, start, highest) and given.limits.neighbor_gap > 0
+  proved require target_rules.total(given, start) <= release <= target_rules.total(given, highest)
+  claim is_under(given, result, highest) and is_at_most(start, result)
   claim target_rules.is_close_below(given, release, target_rules.total(given, result))
-  claim is_full(given, release, bounds.greatest, result)
+  claim is_full(given, release, highest, result)
 
   var notches = copy start, total = given.total(start)
   loop {
     decreases release - total
 
-    // Each notch stays within the bounds and the gap, and nothing closes.
-    invariant is_between(given, bounds, notches) and is_at_most(start, notches)
+    // Each notch stays within `highest` and the gap, and nothing closes.
+    invariant is_under(given, notches, highest) and is_at_most(start, notches)
     invariant total == target_rules.total(given, notches) and total <= release
 
-    proof some_gate_can_step(given, bounds, notches, 1)
-    fitting = movable(given, bounds, notches, 1)
+    proof some_gate_can_step(given, notches, highest, 1)
+    fitting = movable(given, notches, highest, 1)
       .filter(i => given.gates[i].flow_per_notch <= release - total)
-    proof full_if_none_fits(given, bounds, release, notches)
+    proof full_if_none_fits(given, release, highest, notches)
     gate = fitting.min_by(i => rank(notches, i)) else return notches
     spec before = notches
     notches[gate] += 1
-    proof step_stays_between(given, bounds, before, gate, 1, notches)
+    proof step_keeps_course(given, before, highest, gate, 1, notches)
     total += given.gates[gate].flow_per_notch
   }
 }
 
-// Closes the notches that don't cut below the release, and then the smallest if one more is needed.
-// That can leave room for others, which reopen.
-fn closed(given: Given, bounds: Bounds, start: [Notch], release: Limit) -> List<Notch> {
-  proved require is_between(given, bounds, start) and given.limits.neighbor_gap > 0
+// Step 3 closes the notches that fit, then the smallest if the total is still above the release,
+// and then reopens what that has left room for.
+fn lowered(given: Given, start: [Notch], bounds: Bounds, release: Limit) -> List<Notch> {
+  proved require are_bounds(given, bounds) and is_within_limits(given, start)
+  proved require given.limits.neighbor_gap > 0
   proved require target_rules.total(given, bounds.least)
     <= release
     < target_rules.total(given, start)
-  claim is_between(given, bounds, result) and is_at_most(result, start)
-  claim is_full(given, release, start, result)
+  claim is_within_limits(given, result) and is_at_most(result, start)
+  claim every i in 0..result.size { result[i] >= min(start[i], bounds.least[i]) }
   claim target_rules.is_close_below(given, release, target_rules.total(given, result))
+  claim is_full(given, release, start, result)
 
-  var notches = copy start, total = given.total(start)
-  while total > release {
-    decreases total
-    invariant total == target_rules.total(given, notches)
-
-    proof some_gate_can_step(given, bounds, notches, -1)
-    closable = movable(given, bounds, notches, -1)
-    fitting = closable.filter(i => given.gates[i].flow_per_notch <= total - release)
-    gate = fitting.max_by(i => rank(notches, i))
-      else closable.max_by(i => (-given.gates[i].flow_per_notch, rank(notches, i)))
-      else panic("only the least setting has no gate to close")
-    spec before = notches
-    notches[gate] -= 1
-    proof step_stays_between(given, bounds, before, gate, -1, notches)
-    total -= given.gates[gate].flow_per_notch
-  }
-
-  opened(given, Bounds { least: bounds.least, greatest: start }, notches, release)
+  // Gates close only as far as the least setting. One that starts below that stays put, since step
+  // 1 has left a bay low.
+  lowest: List<Notch> = List.filled_by(start.size, i => min(start[i], bounds.least[i]))
+  prove is_under(given, lowest, start) and is_at_most(lowest, bounds.least)
+  var notches = closed(given, start, lowest, release)
+  if given.total(notches) > release { notches = smallest_closed(given, notches, lowest) }
+  opened(given, notches, start, release)
 }
 
-// The gates that could take a step of 1 or -1 alone, and stay within the bounds and the gap.
-fn movable(given: Given, bounds: Bounds, notches: [Notch], step: Int) -> List<Size> {
-  proved require is_within(notches, bounds) and (step == 1 or step == -1)
-  claim every i in result { can_step(given, bounds, notches, i, step) }
-  claim every i in 0..notches.size {
-    result.has(i) or not can_step(given, bounds, notches, i, step)
+// Closes a notch at a time while one can close without cutting below the release, and takes no gate
+// below `lowest`.
+fn closed(given: Given, start: [Notch], lowest: [Notch], release: Limit) -> List<Notch> {
+  proved require is_under(given, lowest, start) and release <= target_rules.total(given, start)
+  claim is_under(given, lowest, result) and is_at_most(result, start)
+  claim every i in 0..result.size {
+    if can_step(given, result, lowest, i, -1) {
+      target_rules.total(given, result) - given.gates[i].flow_per_notch < release
+    }
   }
+
+  var notches = copy start, total = given.total(start)
+  loop {
+    decreases total - release
+    invariant is_under(given, lowest, notches) and is_at_most(notches, start)
+    invariant total == target_rules.total(given, notches) and total >= release
+
+    fitting = movable(given, notches, lowest, -1)
+      .filter(i => given.gates[i].flow_per_notch <= total - release)
+    gate = fitting.max_by(i => rank(notches, i)) else return notches
+    spec before = notches
+    notches[gate] -= 1
+    proof step_keeps_course(given, before, lowest, gate, -1, notches)
+    total -= given.gates[gate].flow_per_notch
+  }
+}
+
+// Closes one notch of the smallest gate that can close.
+fn smallest_closed(given: Given, start: [Notch], lowest: [Notch]) -> List<Notch> {
+  proved require is_under(given, lowest, start) and start != lowest
+  proved require given.limits.neighbor_gap > 0
+  claim is_under(given, lowest, result) and is_at_most(result, start)
+  claim any i in 0..start.size {
+    can_step(given, start, lowest, i, -1)
+      and target_rules.total(given, result)
+        == target_rules.total(given, start) - given.gates[i].flow_per_notch
+  }
+
+  proof some_gate_can_step(given, start, lowest, -1)
+  gate = movable(given, start, lowest, -1)
+      .max_by(i => (-given.gates[i].flow_per_notch, rank(start, i)))
+    else panic("a gate can close until all are at their lowest")
+  var notches = copy start
+  notches[gate] -= 1
+  proof step_keeps_course(given, start, lowest, gate, -1, notches)
+  notches
+}
+
+// The gates that could take a step of 1 or -1 toward `end` alone, and stay within the gap.
+fn movable(given: Given, notches: [Notch], end: [Notch], step: Int) -> List<Size> {
+  proved require is_on_course(given, notches, end, step)
+  claim every i in result { can_step(given, notches, end, i, step) }
+  claim every i in 0..notches.size { result.has(i) or not can_step(given, notches, end, i, step) }
 
   gap = given.limits.neighbor_gap
   var found = List<Size>()
   for i, notch in notches {
+    if notch == end[i] { continue }
     next = notch + step
-    if next < bounds.least[i] or next > bounds.greatest[i] { continue }
     if notches.get(i - 1) is some(left) and (next - left).abs() > gap { continue }
     if notches.get(i + 1) is some(right) and (next - right).abs() > gap { continue }
     found.push(i)

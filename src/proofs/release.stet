@@ -5,30 +5,42 @@ spec fn is_at_most(low: [Notch], high: [Notch]) -> Bool {
   low.size == high.size and every i in 0..low.size { low[i] <= high[i] }
 }
 
-// The bounds keep the gap, and so do these notches between them.
-spec fn is_between(given: Given, bounds: Bounds, notches: [Notch]) -> Bool {
+// Both keep the gap, and no gate is higher in `low` than in `high`.
+spec fn is_under(given: Given, low: [Notch], high: [Notch]) -> Bool {
   gap = given.limits.neighbor_gap
-  notches.size == given.gates.size
-    and is_within(notches, bounds)
-    and keeps_gap(notches, gap)
-    and keeps_gap(bounds.least, gap)
-    and keeps_gap(bounds.greatest, gap)
+  low.size == given.gates.size
+    and is_at_most(low, high)
+    and keeps_gap(low, gap)
+    and keeps_gap(high, gap)
+}
+
+// Steps of 1, or of -1, lead from these notches to `end`.
+spec fn is_on_course(given: Given, notches: [Notch], end: [Notch], step: Int) -> Bool {
+  (step == 1 and is_under(given, notches, end)) or (step == -1 and is_under(given, end, notches))
 }
 
 spec fn is_nearest(given: Given, bounds: Bounds, notches: [Notch]) -> Bool {
-  is_between(given, bounds, notches) and every i, gate in given.gates {
-    notches[i] == min(max(gate.present, bounds.least[i]), bounds.greatest[i])
-  }
+  is_under(given, bounds.least, notches)
+    and is_under(given, notches, bounds.greatest)
+    and every i, gate in given.gates {
+      notches[i] == min(max(gate.present, bounds.least[i]), bounds.greatest[i])
+    }
 }
 
-spec fn can_step(given: Given, bounds: Bounds, notches: [Notch], i: Int, step: Int) -> Bool {
+spec fn can_step(given: Given, notches: [Notch], end: [Notch], i: Int, step: Int) -> Bool {
   gap = given.limits.neighbor_gap
   0 <= i < notches.size
-    and bounds.least.size == notches.size
-    and bounds.greatest.size == notches.size
-    and bounds.least[i] <= notches[i] + step <= bounds.greatest[i]
+    and end.size == notches.size
+    and notches[i] != end[i]
     and (i == 0 or (notches[i] + step - notches[i - 1]).abs() <= gap)
     and (i + 1 == notches.size or (notches[i] + step - notches[i + 1]).abs() <= gap)
+}
+
+// The notches keep a release's rules on keep_open.
+spec fn keeps_bay_rules(given: Given, release: Int, notches: [Notch]) -> Bool {
+  target_rules.closes_none_too_far(given, notches)
+    and (is_setting(given, notches) or target_rules.rules_out_settings(given, release))
+    and (target_rules.lifts_a_bay(given, notches) or target_rules.rules_out_lifts(given, release))
 }
 
 // Below `highest`, no gate could take one more notch within the gap and the release.
@@ -66,11 +78,6 @@ spec fn lift_fits(given: Given, notches: [Notch], bay: Int, release: Int) -> Boo
       <= release
 }
 
-// The bound that a step of 1 or -1 goes toward.
-spec fn far_end(bounds: Bounds, step: Int) -> [Notch] {
-  if step == 1 { bounds.greatest } else { bounds.least }
-}
-
 proof fn totals_are_within(given: Given, bounds: Bounds) {
   require are_bounds(given, bounds)
   claim every notches: List<Notch> {
@@ -80,18 +87,6 @@ proof fn totals_are_within(given: Given, bounds: Bounds) {
         <= target_rules.total(given, bounds.greatest)
     }
   }
-}
-
-// Unless a given target moves a gate, lifting the present notches to the least gives a setting.
-proof fn none_has_to_close(given: Given, bounds: Bounds) {
-  require are_bounds(given, bounds)
-  require keeps_gap(target_rules.present(given), given.limits.neighbor_gap)
-  claim target_rules.moves_by_hand(given)
-    or is_at_most(target_rules.present(given), bounds.greatest)
-
-  lifted =
-    range_list(0, given.gates.size).map(i => Notch(max(given.gates[i].present, bounds.least[i])))
-  prove target_rules.moves_by_hand(given) or is_setting(given, lifted)
 }
 
 // Lifting any notches to the least gives a setting, so keep_open makes no difference to the
@@ -155,19 +150,19 @@ proof fn some_lift_fits(given: Given, release: Int) {
   }
 }
 
-proof fn full_if_none_fits(given: Given, bounds: Bounds, release: Int, notches: [Notch]) {
-  require is_between(given, bounds, notches)
-  claim is_full(given, release, bounds.greatest, notches) or any i in 0..notches.size {
-    can_step(given, bounds, notches, i, 1)
+proof fn full_if_none_fits(given: Given, release: Int, highest: [Notch], notches: [Notch]) {
+  require is_under(given, notches, highest)
+  claim is_full(given, release, highest, notches) or any i in 0..notches.size {
+    can_step(given, notches, highest, i, 1)
       and given.gates[i].flow_per_notch <= release - target_rules.total(given, notches)
   }
 
   prove every higher: List<Notch> {
     every gate in 0..notches.size {
       if target_rules.is_one_higher(higher, notches, gate)
-          and is_at_most(higher, bounds.greatest)
+          and is_at_most(higher, highest)
           and keeps_gap(higher, given.limits.neighbor_gap) {
-        can_step(given, bounds, notches, gate, 1)
+        can_step(given, notches, highest, gate, 1)
           and target_rules.total(given, higher)
             == target_rules.total(given, notches) + given.gates[gate].flow_per_notch
       }
@@ -204,52 +199,47 @@ proof fn lifting_breaks_a_rule(given: Given, bounds: Bounds, start: [Notch], rel
   }
 }
 
-proof fn step_stays_between(
+proof fn step_keeps_course(
   given: Given,
-  bounds: Bounds,
   before: [Notch],
+  end: [Notch],
   gate: Int,
   step: Int,
   after: [Notch],
 ) {
-  require is_between(given, bounds, before)
-  require can_step(given, bounds, before, gate, step) and (step == 1 or step == -1)
+  require is_on_course(given, before, end, step) and can_step(given, before, end, gate, step)
   require after.size == before.size
   require every i in 0..before.size {
     after[i] == before[i] + if i == gate { step } else { 0 }
   }
 
-  claim is_between(given, bounds, after)
+  claim is_on_course(given, after, end, step)
   claim target_rules.total(given, after)
     == target_rules.total(given, before) + step * given.gates[gate].flow_per_notch
 }
 
-proof fn some_gate_can_step(given: Given, bounds: Bounds, notches: [Notch], step: Int) {
-  require is_between(given, bounds, notches)
-  require given.limits.neighbor_gap > 0 and (step == 1 or step == -1)
-  claim notches == far_end(bounds, step)
-    or any i in 0..notches.size { can_step(given, bounds, notches, i, step) }
+proof fn some_gate_can_step(given: Given, notches: [Notch], end: [Notch], step: Int) {
+  require is_on_course(given, notches, end, step) and given.limits.neighbor_gap > 0
+  claim notches == end or any i in 0..notches.size { can_step(given, notches, end, i, step) }
 
-  if range_list(0, notches.size).first_where(i => notches[i] != far_end(bounds, step)[i])
-      is some(i) {
-    follow_blockers(given, bounds, notches, step, i)
+  if range_list(0, notches.size).first_where(i => notches[i] != end[i]) is some(i) {
+    follow_blockers(given, notches, end, step, i)
   }
 }
 
-// A gate that's short of its bound can only be blocked by a neighbor that's further behind, and
-// which is then short of its own.
-proof fn follow_blockers(given: Given, bounds: Bounds, notches: [Notch], step: Int, gate: Int) {
-  require is_between(given, bounds, notches)
-  require given.limits.neighbor_gap > 0 and (step == 1 or step == -1)
-  require 0 <= gate < notches.size and notches[gate] != far_end(bounds, step)[gate]
-  claim any i in 0..notches.size { can_step(given, bounds, notches, i, step) }
+// A gate that's short of its end can only be blocked by a neighbor that's further behind, and which
+// is then short of its own.
+proof fn follow_blockers(given: Given, notches: [Notch], end: [Notch], step: Int, gate: Int) {
+  require is_on_course(given, notches, end, step) and given.limits.neighbor_gap > 0
+  require 0 <= gate < notches.size and notches[gate] != end[gate]
+  claim any i in 0..notches.size { can_step(given, notches, end, i, step) }
   decreases if step == 1 { notches[gate] } else { 999 - notches[gate] }
 
   gap = given.limits.neighbor_gap
   if gate > 0 and (notches[gate] + step - notches[gate - 1]).abs() > gap {
-    follow_blockers(given, bounds, notches, step, gate - 1)
+    follow_blockers(given, notches, end, step, gate - 1)
   } else if gate + 1 < notches.size and (notches[gate] + step - notches[gate + 1]).abs() > gap {
-    follow_blockers(given, bounds, notches, step, gate + 1)
+    follow_blockers(given, notches, end, step, gate + 1)
   }
 }
 
