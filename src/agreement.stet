@@ -2,7 +2,7 @@
 // replay reports in safety.stet. This proves that the second never refuses what the first allows.
 import ./old_orders { Notch }
 import ./order_format { Stage }
-import ./request { Gate, Request }
+import ./request { SettledGate, SettledRequest }
 import ./rules
 import ./safety
 
@@ -14,7 +14,7 @@ pub spec fn is_history(history: [List<Notch>], present: [Notch], stages: [Stage]
   }
 }
 
-pub proof fn check_accepts(request: Request, stages: [Stage], history: [List<Notch>]) {
+pub proof fn check_accepts(request: SettledRequest, stages: [Stage], history: [List<Notch>]) {
   require rules.is_safe(request, stages)
   claim if is_history(history, request.present(), stages) { safety.is_safe(request, history) }
 
@@ -37,19 +37,24 @@ pub proof fn check_accepts(request: Request, stages: [Stage], history: [List<Not
   }
 }
 
-spec fn is_on_the_way(gate: Gate, notch: Int) -> Bool {
+spec fn is_on_the_way(gate: SettledGate, notch: Int) -> Bool {
   notch == gate.present
     or (not gate.out_of_service
       and min(gate.present, gate.target) <= notch <= max(gate.present, gate.target))
 }
 
-proof fn stays_on_the_way(request: Request, stages: [Stage], done: Int, i: Int) {
+proof fn stays_on_the_way(request: SettledRequest, stages: [Stage], done: Int, i: Int) {
   require rules.is_safe(request, stages)
   require 0 <= done <= stages.size and 0 <= i < request.gates.size
   claim is_on_the_way(request.gates[i], request.gates[i].present + rules.travel(stages[..done], i))
 }
 
-proof fn flow_changes_by_group(gates: [Gate], stage: Stage, before: [Notch], after: [Notch]) {
+proof fn flow_changes_by_group(
+  gates: [SettledGate],
+  stage: Stage,
+  before: [Notch],
+  after: [Notch],
+) {
   require gates.size <= before.size and gates.size <= after.size
   require every i in 0..gates.size { after[i] == before[i] + rules.shift(stage, i) }
   claim safety.total_flow(gates, after) - safety.total_flow(gates, before)

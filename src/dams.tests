@@ -1,13 +1,13 @@
 // Requests for the tests of several modules.
 import random
 import ./old_orders { Notch }
-import ./request { Gate, Given, GivenGate, Limit, Limits, Request }
+import ./request { SettledGate, GivenRequest, GivenGate, Limit, Limits, SettledRequest }
 
 // A dam whose gates are all in service, and pass 100 for each notch.
-pub fn dam(present: [Notch], target: [Notch], gap: Limit, flow: Limit) -> Request {
-  Request {
+pub fn dam(present: [Notch], target: [Notch], gap: Limit, flow: Limit) -> SettledRequest {
+  SettledRequest {
     limits: Limits { neighbor_gap: gap, flow_change: flow },
-    gates: List.filled_by(present.size, i => Gate {
+    gates: List.filled_by(present.size, i => SettledGate {
       present: present[i],
       target: target[i],
       flow_per_notch: 100,
@@ -16,7 +16,7 @@ pub fn dam(present: [Notch], target: [Notch], gap: Limit, flow: Limit) -> Reques
 }
 
 // The same, in which a gate may have no target.
-pub fn given_dam(present: [Notch], target: [Notch?], gap: Limit, flow: Limit) -> Given {
+pub fn given_dam(present: [Notch], target: [Notch?], gap: Limit, flow: Limit) -> GivenRequest {
   var given = dam(present, present, gap, flow).by_hand()
   for i, notch in target { given.gates[i].target = notch }
   given
@@ -29,7 +29,7 @@ pub fn small_openings() -> List<List<Notch>> {
 
 // Visits every request for those three gates, under limits that range from impossible to loose,
 // with no gate out of service or with one.
-pub fn each_small_request<E>(visit: fn(Request) fails E) {
+pub fn each_small_request<E>(visit: fn(SettledRequest) fails E) {
   for present in small_openings() {
     for target in small_openings() {
       for gap in 0..=2 {
@@ -46,12 +46,12 @@ pub fn each_small_request<E>(visit: fn(Request) fails E) {
 }
 
 // One to four gates with the notches 0 to 3, under limits that are often just met or just missed.
-pub fn tight_request(seed: u64) -> Request {
-  var rng = random.new(seed), gates = List<Gate>()
+pub fn tight_request(seed: u64) -> SettledRequest {
+  var rng = random.new(seed), gates = List<SettledGate>()
   var present = rng.below(4), target = rng.below(4)
   drift = rng.below(3)
   for _ in 0..=rng.below(4) {
-    gates.push(Gate {
+    gates.push(SettledGate {
       present,
       target,
       flow_per_notch: 1 + rng.below(3),
@@ -69,16 +69,16 @@ pub fn tight_request(seed: u64) -> Request {
     flow_change: edge + rng.below(3) - 1,
   }
 
-  Request { limits, gates }
+  SettledRequest { limits, gates }
 }
 
 // A request that has no obstacle, with up to 24 gates of mixed sizes and some out of service.
-pub fn possible_request(seed: u64) -> Request {
+pub fn possible_request(seed: u64) -> SettledRequest {
   var rng = random.new(seed)
   gap = [0, 1, 1, 2, 3, 5, 12][rng.below(7)]
-  var gates = List<Gate>(), present = rng.below(41), target = rng.below(41)
+  var gates = List<SettledGate>(), present = rng.below(41), target = rng.below(41)
   for _ in 0..=rng.below(24) {
-    gates.push(Gate {
+    gates.push(SettledGate {
       present,
       target,
       flow_per_notch: [1, 70, 100, 100, 350][rng.below(5)],
@@ -92,14 +92,14 @@ pub fn possible_request(seed: u64) -> Request {
   flows = gates.map(gate => Int(gate.flow_per_notch))
   least = if gap == 0 { flows.sum() } else { flows.max() else panic("there's a gate") }
   spare = rng.below([1, 100, 1000, 100_000][rng.below(4)])
-  Request { limits: Limits { neighbor_gap: gap, flow_change: least + spare }, gates }
+  SettledRequest { limits: Limits { neighbor_gap: gap, flow_change: least + spare }, gates }
 }
 
 // A request that has no obstacle, in which the gates that open all have one distance to go, and so
 // do those that close. The flow limit is often near a whole step of either set, and the neighbor
 // limit is often as tight as it can be.
-pub fn request_with_banks(seed: u64) -> Request {
-  var rng = random.new(seed), gates = List<Gate>()
+pub fn request_with_banks(seed: u64) -> SettledRequest {
+  var rng = random.new(seed), gates = List<SettledGate>()
   moves = [1 + rng.below(40), -1 - rng.below(40), 0]
   first_move = rng.below(2)
   move_count = 1 + rng.below(3)
@@ -107,7 +107,7 @@ pub fn request_with_banks(seed: u64) -> Request {
   for _ in 0..=rng.below(24) {
     move = moves[(first_move + rng.below(move_count)) % 3]
     present = 40 + rng.below(spread)
-    gates.push(Gate {
+    gates.push(SettledGate {
       present,
       target: present + move,
       flow_per_notch: [1, 70, 100, 100, 350][rng.below(5)],
@@ -128,12 +128,12 @@ pub fn request_with_banks(seed: u64) -> Request {
     gates.filter(gate => gate.target - gate.present == chosen).sum(gate => gate.flow_per_notch)
   flow = notch * (1 + rng.below(11)) + [-1, 0, rng.below(notch + 1)][rng.below(3)]
   limits = Limits { neighbor_gap: gap + [0, 0, 9][rng.below(3)], flow_change: max(flow, least) }
-  Request { limits, gates }
+  SettledRequest { limits, gates }
 }
 
 // One to five unlike gates with the notches 0 to 5 at most, which start within the neighbor gap.
 // Some have a target or a keep_open, are out of service or are too large to move.
-pub fn small_given(seed: u64) -> Given {
+pub fn small_given(seed: u64) -> GivenRequest {
   var rng = random.new(seed), gates = List<GivenGate>(), present = rng.below(6)
   gap = [0, 1, 1, 1, 2, 2, 5][rng.below(7)]
   for _ in 0..=rng.below(5) {
@@ -150,12 +150,15 @@ pub fn small_given(seed: u64) -> Given {
     present = (present + rng.below(2 * gap + 1) - gap).clamp(0, 5)
   }
 
-  Given { limits: Limits { neighbor_gap: gap, flow_change: [3, 7, 12, 40][rng.below(4)] }, gates }
+  GivenRequest {
+    limits: Limits { neighbor_gap: gap, flow_change: [3, 7, 12, 40][rng.below(4)] },
+    gates,
+  }
 }
 
 // Three to five unlike gates with the notches 0 to 4, and no targets. Most of the low ones stand
 // below their keep_open, so that many releases are within reach but don't cover every lift.
-pub fn given_with_low_bays(seed: u64) -> Given {
+pub fn given_with_low_bays(seed: u64) -> GivenRequest {
   var rng = random.new(seed), gates = List<GivenGate>(), present = rng.below(3)
   gap = 1 + rng.below(3)
   for _ in 0..3 + rng.below(3) {
@@ -171,5 +174,5 @@ pub fn given_with_low_bays(seed: u64) -> Given {
     present = (present + rng.below(2 * gap + 1) - gap).clamp(0, 4)
   }
 
-  Given { limits: Limits { neighbor_gap: gap, flow_change: 40 }, gates }
+  GivenRequest { limits: Limits { neighbor_gap: gap, flow_change: 40 }, gates }
 }

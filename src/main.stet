@@ -16,7 +16,7 @@ import ./obstacle { Obstacle }
 import ./old_orders { BadOrder, OldOrders }
 import ./order_format { Stage }
 import ./plan
-import ./request { Given, MissingTarget, Request }
+import ./request { GivenRequest, MissingTarget, SettledRequest }
 import ./rules
 import ./safety { Breach }
 import ./target_rules
@@ -61,12 +61,12 @@ table Trouble  | exit_code: u8 {
 
 type Failure { trouble: Trouble, message: Text }
 
-fn checked_order(asked: Request) -> Text {
-  stages = plan.stages(asked)
-  order = order_format.text(asked.present(), stages)
+fn checked_order(settled: SettledRequest) -> Text {
+  stages = plan.stages(settled)
+  order = order_format.text(settled.present(), stages)
   history = OldOrders.replay(order)
-  proof agreement.check_accepts(asked, stages, history)
-  safety.check(asked, history)
+  proof agreement.check_accepts(settled, stages, history)
+  safety.check(settled, history)
   order
 }
 
@@ -97,9 +97,9 @@ fn run(options: Options) {
     }
   }
 
-  asked = targets.settle(given) catch e { fail no_order("{e}") }
-  proof targets.any_answer_will_do(given, asked)
-  order = checked_order(asked) catch e {
+  settled = targets.settle(given) catch e { fail no_order("{e}") }
+  proof targets.any_answer_will_do(given, settled)
+  order = checked_order(settled) catch e {
     fail match e {
       Obstacle(found) => no_order("{found}")
       BadOrder(bad) => failed_check("the old replay stopped at line {bad.line}: {bad.reason}")
@@ -111,16 +111,16 @@ fn run(options: Options) {
     fail Failure { trouble: :not_written, message: "can't write the order: {error}" }
   }
 
-  if targets.summary(given, asked) is some(line) { io.print_error(line) }
-  warn_of_low_gates(given, asked)
+  if targets.summary(given, settled) is some(line) { io.print_error(line) }
+  warn_of_low_gates(given, settled)
 }
 
-fn warn_of_low_gates(given: Given, asked: Request) {
-  require asked.gates.size == given.gates.size
-  claim has_warned_of(given, asked)
+fn warn_of_low_gates(given: GivenRequest, settled: SettledRequest) {
+  require settled.gates.size == given.gates.size
+  claim has_warned_of(given, settled)
 
   for i, gate in given.gates {
-    notch = asked.gates[i].target
+    notch = settled.gates[i].target
     if notch < gate.keep_open {
       io.print_error(
         "warning: gate {i + 1} ends at {notch}, below its keep_open of {gate.keep_open}"

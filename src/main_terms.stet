@@ -2,30 +2,30 @@
 part of main
 
 spec fn may_be_written(bytes: [u8]) -> Bool {
-  any targets.settle(given) returned asked {
-    is_answer(given, asked) and is_right(asked, bytes) and is_checked(asked, bytes)
+  any targets.settle(given) returned settled {
+    is_answer(given, settled) and is_right(settled, bytes) and is_checked(settled, bytes)
   }
 }
 
-spec fn is_answer(given: Given, asked: Request) -> Bool {
-  is_given(given) and target_rules.answers(given, asked)
+spec fn is_answer(given: GivenRequest, settled: SettledRequest) -> Bool {
+  is_given(given) and target_rules.answers(given, settled)
 }
 
-spec fn is_given(given: Given) -> Bool {
+spec fn is_given(given: GivenRequest) -> Bool {
   any request.parse(source) returned parsed { is_request_file(source) and parsed == given }
 }
 
-spec fn is_right(asked: Request, bytes: [u8]) -> Bool {
+spec fn is_right(settled: SettledRequest, bytes: [u8]) -> Bool {
   any stages: List<Stage> {
-    order_format.says(bytes, asked.gates.map(gate => gate.present), stages)
-      and rules.is_safe(asked, stages)
-      and balance.is_balanced(asked, stages)
+    order_format.says(bytes, settled.gates.map(gate => gate.present), stages)
+      and rules.is_safe(settled, stages)
+      and balance.is_balanced(settled, stages)
   }
 }
 
-spec fn is_checked(asked: Request, bytes: [u8]) -> Bool {
+spec fn is_checked(settled: SettledRequest, bytes: [u8]) -> Bool {
   any OldOrders.replay(order) returned history {
-    order.bytes == bytes and safety.is_safe(asked, history)
+    order.bytes == bytes and safety.is_safe(settled, history)
   }
 }
 
@@ -45,14 +45,14 @@ spec fn is_out_file(path: Path) -> Bool {
 
 // Every gate that the order leaves below its keep_open has had its warning.
 spec fn has_warned() -> Bool {
-  any targets.settle(given) returned asked {
-    is_answer(given, asked) and has_warned_of(given, asked)
+  any targets.settle(given) returned settled {
+    is_answer(given, settled) and has_warned_of(given, settled)
   }
 }
 
-spec fn has_warned_of(given: Given, asked: Request) -> Bool {
-  asked.gates.size == given.gates.size and every i in 0..given.gates.size {
-    (notch, keep_open) = (asked.gates[i].target, given.gates[i].keep_open)
+spec fn has_warned_of(given: GivenRequest, settled: SettledRequest) -> Bool {
+  settled.gates.size == given.gates.size and every i in 0..given.gates.size {
+    (notch, keep_open) = (settled.gates[i].target, given.gates[i].keep_open)
     notch >= keep_open or any io.print_error(line) returned _ {
       line == "warning: gate {i + 1} ends at {notch}, below its keep_open of {keep_open}"
     }
@@ -91,10 +91,10 @@ spec fn has_write_failed() -> Bool {
 
 // The old replay refused a right order, or reported other openings than the order says.
 spec fn is_replay_at_fault() -> Bool {
-  any targets.settle(given) returned asked {
-    is_answer(given, asked) and any order_format.text(present, stages) returned text {
-      present == asked.gates.map(gate => gate.present)
-        and rules.is_safe(asked, stages)
+  any targets.settle(given) returned settled {
+    is_answer(given, settled) and any order_format.text(present, stages) returned text {
+      present == settled.gates.map(gate => gate.present)
+        and rules.is_safe(settled, stages)
         and order_format.says(text, present, stages)
         and (OldOrders.replay(text) failed _
           or any OldOrders.replay(order) returned history {

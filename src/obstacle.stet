@@ -2,7 +2,7 @@
 // change.
 import ./old_orders { max_gates }
 import ./order_format { Stage }
-import ./request { Gate, Given, GivenGate, Request }
+import ./request { SettledGate, GivenRequest, GivenGate, SettledRequest }
 import ./rules
 
 // Gates are numbered from 1 here, as a dispatcher counts them.
@@ -32,8 +32,8 @@ pub Obstacle is Shown {
 }
 
 // The request has no obstacle.
-pub spec fn is_clear(request: Request) -> Bool {
-  Request { gates, limits } = request
+pub spec fn is_clear(request: SettledRequest) -> Bool {
+  SettledRequest { gates, limits } = request
   (every gate in gates {
     gate.target == gate.present
       or (not gate.out_of_service and gate.flow_per_notch <= limits.flow_change)
@@ -45,13 +45,13 @@ pub spec fn is_clear(request: Request) -> Bool {
     and (limits.neighbor_gap > 0 or flow_of_moving(gates) <= limits.flow_change)
 }
 
-pub spec fn flow_of_moving(gates: [Gate]) -> Int {
+pub spec fn flow_of_moving(gates: [SettledGate]) -> Int {
   gates.sum(gate => if gate.target == gate.present { 0 } else { gate.flow_per_notch })
 }
 
 // What the obstacle's message says is so, of the gates that it names.
-pub spec fn is_true_of(given: Given, obstacle: Obstacle) -> Bool {
-  Given { gates, limits, .. } = given
+pub spec fn is_true_of(given: GivenRequest, obstacle: Obstacle) -> Bool {
+  GivenRequest { gates, limits, .. } = given
   match obstacle {
     :out_of_service(number) =>
       gates.get(number - 1) is some(gate) and gate.out_of_service and is_moved(gate)
@@ -75,7 +75,7 @@ spec fn is_moved(gate: GivenGate) -> Bool { gate.target is some(target) and targ
 // If there's no obstacle, an order exists. Of the gates that still have to open, the lowest can
 // always open a notch without leaving a neighbor too far behind, and likewise the highest can
 // always close. Only a neighbor gap of 0 forces gates to move together.
-pub fn find(request: Request) -> Obstacle? {
+pub fn find(request: SettledRequest) -> Obstacle? {
   claim (result is none) == is_clear(request)
   claim if result is some(found) { is_true_of(request.by_hand(), found) }
 
@@ -86,10 +86,10 @@ pub fn find(request: Request) -> Obstacle? {
 
 // Finds an obstacle in the present notches or the given targets, which no choice of the other
 // targets could remove.
-pub fn find_in_given(given: Given) -> Obstacle? {
+pub fn find_in_given(given: GivenRequest) -> Obstacle? {
   claim if result is some(found) { is_true_of(given, found) }
 
-  Given { gates, limits, .. } = given
+  GivenRequest { gates, limits, .. } = given
   if gates.find_where(gate => gate.out_of_service and gate.must_move()) is some(i) {
     return :out_of_service(i + 1)
   }
@@ -117,7 +117,7 @@ pub fn find_in_given(given: Given) -> Obstacle? {
 }
 
 // Gates that are level at the start and at the end either all move, or none does.
-pub proof fn level_gates_move_together(gates: [Gate]) {
+pub proof fn level_gates_move_together(gates: [SettledGate]) {
   claim if every i in 1..gates.size {
     gates[i - 1].present == gates[i].present and gates[i - 1].target == gates[i].target
   } {
@@ -135,11 +135,11 @@ pub proof fn level_gates_move_together(gates: [Gate]) {
 }
 
 // **An obstacle rules out every order,** even one that moves gates away from their targets.
-pub proof fn is_clear_if_possible(request: Request, stages: [Stage]) {
+pub proof fn is_clear_if_possible(request: SettledRequest, stages: [Stage]) {
   require rules.keeps_limits(request, stages)
   claim is_clear(request)
 
-  Request { gates, limits } = request
+  SettledRequest { gates, limits } = request
   prove rules.ends_within_gap(request, stages[..0])
   prove rules.ends_within_gap(request, stages[..stages.size])
   prove every i, gate in gates {

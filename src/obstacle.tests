@@ -31,7 +31,7 @@ test "a gate that's out of service can't be given a new target" {
 // The model below is written from the spec, and tries every record that the format has, even one
 // that moves a gate away from its target.
 
-fn keeps_gap(request: Request, openings: [Notch]) -> Bool {
+fn keeps_gap(request: SettledRequest, openings: [Notch]) -> Bool {
   for i in 1..openings.size {
     if (openings[i - 1] - openings[i]).abs() > request.limits.neighbor_gap { return false }
   }
@@ -39,7 +39,7 @@ fn keeps_gap(request: Request, openings: [Notch]) -> Bool {
   true
 }
 
-fn is_one_stage(request: Request, from: [Notch], to: [Notch]) -> Bool {
+fn is_one_stage(request: SettledRequest, from: [Notch], to: [Notch]) -> Bool {
   var step = 0, flow = 0
   for i, gate in request.gates {
     move = to[i] - from[i]
@@ -52,7 +52,7 @@ fn is_one_stage(request: Request, from: [Notch], to: [Notch]) -> Bool {
   flow <= request.limits.flow_change and keeps_gap(request, to)
 }
 
-fn can_reach_target(request: Request, all_openings: [List<Notch>]) -> Bool {
+fn can_reach_target(request: SettledRequest, all_openings: [List<Notch>]) -> Bool {
   target = request.target()
   var reached: List<List<Notch>> = [request.present()], next = 0
   while next < reached.size {

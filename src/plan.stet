@@ -5,12 +5,12 @@ import ./balance
 import ./obstacle
 import ./old_orders { max_gates }
 import ./order_format { Stage }
-import ./request { Request }
+import ./request { SettledRequest }
 import ./rules
 import ./sweep { Direction, Move }
 
 // Fails with an Obstacle if there's no order.
-pub fn stages(request: Request) -> List<Stage> {
+pub fn stages(request: SettledRequest) -> List<Stage> {
   claim never panics
   claim terminates
   claim if succeeds {

@@ -5,14 +5,14 @@ import ./request { Limit }
 import ./safety
 
 // The stages as they appear in an order, such as "+2 XX.".
-fn records(request: Request) -> List<Text> {
+fn records(request: SettledRequest) -> List<Text> {
   stages(request).map(stage => {
     group = stage.group.map(moves => if moves { "X" } else { "." }).join("")
     if stage.step > 0 { "+{stage.step} {group}" } else { "{stage.step} {group}" }
   })
 }
 
-fn replayed(request: Request) -> List<List<Notch>> {
+fn replayed(request: SettledRequest) -> List<List<Notch>> {
   OldOrders.replay(order_format.text(request.present(), stages(request)))
 }
 
@@ -69,7 +69,7 @@ test "opening and closing take turns when flow moves between gates" {
 }
 
 // The total flow at the start, and after each stage.
-fn flows(request: Request) -> List<Int> {
+fn flows(request: SettledRequest) -> List<Int> {
   replayed(request).map(openings => {
     var total = 0
     for i, gate in request.gates { total += gate.flow_per_notch * openings[i] }
@@ -124,7 +124,13 @@ test "like gates that can't all move at once get the fewest stages, all within a
 }
 
 // A bank of like gates that all make the same move.
-fn bank(gate_count: Size, present: Notch, target: Notch, gap: Limit, flow: Limit) -> Request {
+fn bank(
+  gate_count: Size,
+  present: Notch,
+  target: Notch,
+  gap: Limit,
+  flow: Limit,
+) -> SettledRequest {
   dam(List.filled(gate_count, present), List.filled(gate_count, target), gap, flow)
 }
 
@@ -171,7 +177,7 @@ test "one direction can be a bank when the other isn't" {
 
 // If the gates that go in the direction of `sign` are a bank, the openings that the old replay
 // reports must keep the rule for one.
-fn expect_bank_rule(request: Request, history: [List<Notch>], sign: Int) {
+fn expect_bank_rule(request: SettledRequest, history: [List<Notch>], sign: Int) {
   to_go = request.gates.map(gate => max((gate.target - gate.present) * sign, 0))
   notches = to_go.max() else panic("there's a gate")
   var flow = 0

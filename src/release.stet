@@ -3,7 +3,7 @@
 part proofs/release
 
 import ./old_orders { Notch }
-import ./request { Given, Limit }
+import ./request { GivenRequest, Limit }
 import ./settings { Bounds, are_bounds }
 import ./target_rules { is_setting, is_within_limits, keeps_gap }
 
@@ -17,7 +17,7 @@ pub OutOfReach is Shown {
 }
 
 // The refusal's totals are those of two settings, and every other setting's is between them.
-spec fn is_true_of(given: Given, refusal: OutOfReach) -> Bool {
+spec fn is_true_of(given: GivenRequest, refusal: OutOfReach) -> Bool {
   (any notches: List<Notch> {
     is_setting(given, notches) and target_rules.total(given, notches) == refusal.least
   })
@@ -32,7 +32,7 @@ spec fn is_true_of(given: Given, refusal: OutOfReach) -> Bool {
 }
 
 // Fails with a Conflict if there's no setting, or with OutOfReach.
-pub fn targets(given: Given, release: Limit) -> List<Notch> {
+pub fn targets(given: GivenRequest, release: Limit) -> List<Notch> {
   proved require keeps_gap(target_rules.present(given), given.limits.neighbor_gap)
   claim never panics
   claim terminates
@@ -58,7 +58,7 @@ pub fn targets(given: Given, release: Limit) -> List<Notch> {
 
 // With a gap of 0, the gates take each notch together. So the steps end at the highest that doesn't
 // pass the release, whether the gates open or close to it.
-fn level_targets(given: Given, bounds: Bounds, release: Limit) -> List<Notch> {
+fn level_targets(given: GivenRequest, bounds: Bounds, release: Limit) -> List<Notch> {
   proved require are_bounds(given, bounds) and given.limits.neighbor_gap == 0
   proved require keeps_gap(target_rules.present(given), 0)
   proved require target_rules.total(given, bounds.least)
@@ -81,11 +81,11 @@ fn level_targets(given: Given, bounds: Bounds, release: Limit) -> List<Notch> {
 // release doesn't cover those lifts, step 3 would close other gates to make room for them. Only a
 // given target that moves a gate lets a release go both ways like that. Otherwise the steps start
 // from the present notches, and a higher release lifts the bays that it can.
-fn starting_notches(given: Given, bounds: Bounds, release: Limit) -> List<Notch> {
+fn starting_notches(given: GivenRequest, bounds: Bounds, release: Limit) -> List<Notch> {
   proved require are_bounds(given, bounds)
   proved require keeps_gap(target_rules.present(given), given.limits.neighbor_gap)
   claim is_within_limits(given, result) and keeps_bay_rules(given, release, result)
-  claim if target_rules.moves_by_hand(given) {
+  claim if target_rules.target_moves_a_gate(given) {
     is_setting(given, result)
   } else {
     is_at_most(target_rules.present(given), result)
@@ -101,14 +101,15 @@ fn starting_notches(given: Given, bounds: Bounds, release: Limit) -> List<Notch>
   if given.total(present) <= release { bays_lifted(given, present, release) } else { present }
 }
 
-fn nearest_setting(given: Given, bounds: Bounds) -> List<Notch> {
+fn nearest_setting(given: GivenRequest, bounds: Bounds) -> List<Notch> {
   proved require are_bounds(given, bounds)
   proved require keeps_gap(target_rules.present(given), given.limits.neighbor_gap)
   claim is_setting(given, result) and is_nearest(given, bounds, result)
-  claim target_rules.moves_by_hand(given) or is_at_most(target_rules.present(given), result)
+  claim target_rules.target_moves_a_gate(given) or is_at_most(target_rules.present(given), result)
 
   proof none_is_above_greatest(given, bounds)
-  prove target_rules.moves_by_hand(given) or is_within_limits(given, target_rules.present(given))
+  prove target_rules.target_moves_a_gate(given)
+    or is_within_limits(given, target_rules.present(given))
   List.filled_by(
     given.gates.size,
     i => given.gates[i].present.clamp(bounds.least[i], bounds.greatest[i]),
@@ -117,10 +118,10 @@ fn nearest_setting(given: Given, bounds: Bounds) -> List<Notch> {
 
 // Lifts each free gate that's below its keep_open as far toward it as the release allows. The one
 // that takes the least flow to get there goes first, so if any can get there, that one does.
-fn bays_lifted(given: Given, present: [Notch], release: Limit) -> List<Notch> {
+fn bays_lifted(given: GivenRequest, present: [Notch], release: Limit) -> List<Notch> {
   proved require present == target_rules.present(given) and can_lift_from(given, present)
   proved require target_rules.total(given, present) <= release
-  proved require not target_rules.moves_by_hand(given)
+  proved require not target_rules.target_moves_a_gate(given)
   claim is_raised(given, present, result) and target_rules.total(given, result) <= release
   claim target_rules.lifts_a_bay(given, result) or target_rules.rules_out_lifts(given, release)
 
@@ -144,7 +145,7 @@ fn bays_lifted(given: Given, present: [Notch], release: Limit) -> List<Notch> {
 }
 
 // The free gates that stand below their keep_open, from the left.
-fn low_bays(given: Given) -> List<Size> {
+fn low_bays(given: GivenRequest) -> List<Size> {
   claim every i in result { is_low_bay(given, i) }
   claim every i in 0..given.gates.size { result.has(i) or not is_low_bay(given, i) }
 
@@ -158,7 +159,7 @@ fn low_bays(given: Given) -> List<Size> {
 }
 
 // Lifts a bay as far toward its keep_open as the release allows, which may be not at all.
-fn lifted_within(given: Given, notches: [Notch], bay: Size, release: Limit) -> List<Notch> {
+fn lifted_within(given: GivenRequest, notches: [Notch], bay: Size, release: Limit) -> List<Notch> {
   proved require can_lift_from(given, notches) and is_low_bay(given, bay)
   proved require target_rules.total(given, notches) <= release
   claim is_raised(given, notches, result) and target_rules.total(given, result) <= release
@@ -177,14 +178,14 @@ fn lifted_within(given: Given, notches: [Notch], bay: Size, release: Limit) -> L
 }
 
 // Opens a gate to `notch`, and the others only as far as the gap needs.
-fn lifted(given: Given, notches: [Notch], bay: Size, notch: Notch) -> List<Notch> {
+fn lifted(given: GivenRequest, notches: [Notch], bay: Size, notch: Notch) -> List<Notch> {
   require notches.size == given.gates.size and bay < notches.size
 
   List.filled_by(notches.size, i => max(notches[i], notch - settings.reach(given, bay, i)))
 }
 
 // Step 2 opens a notch at a time while one fits in the release, and takes no gate above `highest`.
-fn opened(given: Given, start: [Notch], highest: [Notch], release: Limit) -> List<Notch> {
+fn opened(given: GivenRequest, start: [Notch], highest: [Notch], release: Limit) -> List<Notch> {
   proved require is_under(given, start, highest) and given.limits.neighbor_gap > 0
   proved require target_rules.total(given, start) <= release <= target_rules.total(given, highest)
   claim is_under(given, result, highest) and is_at_most(start, result)
@@ -213,7 +214,7 @@ fn opened(given: Given, start: [Notch], highest: [Notch], release: Limit) -> Lis
 
 // Step 3 closes the notches that fit, then the smallest if the total is still above the release,
 // and then reopens what that has left room for.
-fn lowered(given: Given, start: [Notch], bounds: Bounds, release: Limit) -> List<Notch> {
+fn lowered(given: GivenRequest, start: [Notch], bounds: Bounds, release: Limit) -> List<Notch> {
   proved require are_bounds(given, bounds) and is_within_limits(given, start)
   proved require given.limits.neighbor_gap > 0
   proved require target_rules.total(given, bounds.least)
@@ -235,7 +236,7 @@ fn lowered(given: Given, start: [Notch], bounds: Bounds, release: Limit) -> List
 
 // Closes a notch at a time while one can close without cutting below the release, and takes no gate
 // below `lowest`.
-fn closed(given: Given, start: [Notch], lowest: [Notch], release: Limit) -> List<Notch> {
+fn closed(given: GivenRequest, start: [Notch], lowest: [Notch], release: Limit) -> List<Notch> {
   proved require is_under(given, lowest, start) and release <= target_rules.total(given, start)
   claim is_under(given, lowest, result) and is_at_most(result, start)
   claim every i in 0..result.size {
@@ -261,7 +262,7 @@ fn closed(given: Given, start: [Notch], lowest: [Notch], release: Limit) -> List
 }
 
 // Closes one notch of the smallest gate that can close.
-fn smallest_closed(given: Given, start: [Notch], lowest: [Notch]) -> List<Notch> {
+fn smallest_closed(given: GivenRequest, start: [Notch], lowest: [Notch]) -> List<Notch> {
   proved require is_under(given, lowest, start) and start != lowest
   proved require given.limits.neighbor_gap > 0
   claim is_under(given, lowest, result) and is_at_most(result, start)
@@ -282,7 +283,7 @@ fn smallest_closed(given: Given, start: [Notch], lowest: [Notch]) -> List<Notch>
 }
 
 // The gates that could take a step of 1 or -1 toward `end` alone, and stay within the gap.
-fn movable(given: Given, notches: [Notch], end: [Notch], step: Int) -> List<Size> {
+fn movable(given: GivenRequest, notches: [Notch], end: [Notch], step: Int) -> List<Size> {
   proved require is_on_course(given, notches, end, step)
   claim every i in result { can_step(given, notches, end, i, step) }
   claim every i in 0..notches.size { result.has(i) or not can_step(given, notches, end, i, step) }

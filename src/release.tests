@@ -4,7 +4,7 @@ import ./settings { Conflict }
 import ./slow_model
 
 // A dam whose gates are all free, and pass 100 for each notch.
-fn free_dam(present: [Notch], gap: Limit) -> Given {
+fn free_dam(present: [Notch], gap: Limit) -> GivenRequest {
   given_dam(present, List<Notch?>.filled(present.size, none), gap, 1000)
 }
 
@@ -33,7 +33,7 @@ test "opening and closing pass over a gate that's too large" {
 }
 
 // A free dam with a gap of 2, and a flow for each gate's notch.
-fn unlike_dam(present: [Notch], flows: [NotchFlow]) -> Given {
+fn unlike_dam(present: [Notch], flows: [NotchFlow]) -> GivenRequest {
   var given = free_dam(present, 2)
   for i, flow in flows { given.gates[i].flow_per_notch = flow }
   given
@@ -85,7 +85,7 @@ test "a gate that's below its keep_open closes no further, and is the first to o
 }
 
 // A free dam with a gap of 2, and a keep_open for each gate.
-fn kept_dam(present: [Notch], keep_open: [Notch]) -> Given {
+fn kept_dam(present: [Notch], keep_open: [Notch]) -> GivenRequest {
   var given = free_dam(present, 2)
   for i, notch in keep_open { given.gates[i].keep_open = notch }
   given
@@ -141,7 +141,7 @@ test "so does every release for a dam with several bays below their keep_open" (
   compare_with_model(given_with_low_bays(seed))
 }
 
-fn compare_with_model(given: Given) {
+fn compare_with_model(given: GivenRequest) {
   listed = slow_model.all_settings(given)
   totals = listed.map(setting => slow_model.total(given, setting))
   (some(least), some(greatest)) = (totals.min(), totals.max()) else {

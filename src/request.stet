@@ -1,4 +1,6 @@
-// What a dispatcher asks for: each gate's present and target notch, and the dam's limits.
+// What a dispatcher asks for, in its two shapes. A GivenRequest is what the REQUEST file says, and
+// may leave targets to be worked out from a release. `targets.settle` turns it into a
+// SettledRequest, which has every target and is all that the planner sees.
 import json { Json }
 import ./old_orders { Notch, max_gates, max_notch }
 import ./target_rules
@@ -9,7 +11,7 @@ pub const max_notch_flow = 1_000_000
 pub type NotchFlow = Int where 1 <= it <= max_notch_flow
 pub type Limit = Int where it >= 0
 
-pub data Gate {
+pub data SettledGate {
   present: Notch,
   target: Notch,
   flow_per_notch: NotchFlow,
@@ -17,21 +19,19 @@ pub data Gate {
 }
 
 // The gates in order from the left bank, so that each is the neighbor of the next.
-pub type Gates = List<Gate> where 1 <= it.size <= max_gates
+pub type SettledGates = List<SettledGate> where 1 <= it.size <= max_gates
 
 pub data Limits {
   neighbor_gap: Limit,  // how many notches apart two neighboring gates may be
   flow_change: Limit,   // how much one stage may raise or lower the total flow
 }
 
-// What the planner takes, in which every gate has a target.
-pub data Request { limits: Limits, gates: Gates }
+pub data SettledRequest { limits: Limits, gates: SettledGates }
 
-pub fn Request.present(self) -> List<Notch> { @gates.map(gate => gate.present) }
-pub fn Request.target(self) -> List<Notch> { @gates.map(gate => gate.target) }
+pub fn SettledRequest.present(self) -> List<Notch> { @gates.map(gate => gate.present) }
+pub fn SettledRequest.target(self) -> List<Notch> { @gates.map(gate => gate.target) }
 
-// A request as the dispatcher gave it.
-pub data Given {
+pub data GivenRequest {
   limits: Limits,
   release: Limit? = none,  // the total flow wanted, from which missing targets are worked out
   gates: GivenGates,
@@ -51,9 +51,11 @@ pub data GivenGate {
     present <= top_notch and (target else 0) <= top_notch,
     "must not have a present or target above its top_notch"
 
+// The same numbers as a Notch, with another message. A number above 999 is refused here, before its
+// gate's own rule is tried, and every refusal of a notch above the top has to name top_notch.
 pub type GivenNotch = Int where 0 <= it <= max_notch, "must be 0 to 999, and not above top_notch"
 
-Given is Json { null_is_none = false }
+GivenRequest is Json { null_is_none = false }
 GivenGate is Json { null_is_none = false }
 
 pub data MissingTarget { index: Size }
@@ -62,22 +64,22 @@ pub MissingTarget is Shown {
   fn text(self) -> LogLine { "\"gates[{@index}].target\": is needed" }
 }
 
-pub spec fn is_complete(given: Given) -> Bool {
+pub spec fn is_complete(given: GivenRequest) -> Bool {
   given.release is not none or every gate in given.gates { gate.target is not none }
 }
 
 // Reading is strict, or a misspelled "out_of_service" would leave its gate free to move.
-pub fn parse(source: [u8]) -> Given {
+pub fn parse(source: [u8]) -> GivenRequest {
   claim if succeeds {
     json.means_strictly(json.unmarked(source), result) and is_complete(result)
   }
 
-  claim every given: Given {
+  claim every given: GivenRequest {
     text = json.unmarked(source)
     if is_utf8(text) and json.means_strictly(text, given) and is_complete(given) { succeeds }
   }
 
-  given = json.decode_strict<Given>(source)
+  given = json.decode_strict<GivenRequest>(source)
   if given.release is none and given.gates.find_where(gate => gate.target is none) is some(index) {
     fail MissingTarget { index }
   }
@@ -85,21 +87,21 @@ pub fn parse(source: [u8]) -> Given {
   given
 }
 
-pub fn Given.with_targets(self, targets: [Notch]) -> Request {
+pub fn GivenRequest.with_targets(self, targets: [Notch]) -> SettledRequest {
   require targets.size == @gates.size
 
-  gates = List.filled_by(@gates.size, i => Gate {
+  gates = List.filled_by(@gates.size, i => SettledGate {
     present: @gates[i].present,
     target: targets[i],
     flow_per_notch: @gates[i].flow_per_notch,
     out_of_service: @gates[i].out_of_service,
   })
 
-  Request { limits: @limits, gates }
+  SettledRequest { limits: @limits, gates }
 }
 
 // The same request, as a dispatcher would give it with every target.
-pub fn Request.by_hand(self) -> Given {
+pub fn SettledRequest.by_hand(self) -> GivenRequest {
   claim result.release is none and is_complete(result) and target_rules.answers(result, self)
 
   gates = @gates.map(gate => GivenGate {
@@ -109,11 +111,11 @@ pub fn Request.by_hand(self) -> Given {
     out_of_service: gate.out_of_service,
   })
 
-  Given { limits: @limits, gates }
+  GivenRequest { limits: @limits, gates }
 }
 
 // The flow that the gates pass at these notches.
-pub fn Given.total(self, notches: [Notch]) -> Int {
+pub fn GivenRequest.total(self, notches: [Notch]) -> Int {
   require notches.size == @gates.size
   claim result == target_rules.total(self, notches)
 

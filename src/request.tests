@@ -3,7 +3,7 @@ const sample = `{"limits": {"neighbor_gap": 2, "flow_change": 300}, "gates": [`
   + `{"present": 2, "target": 2, "flow_per_notch": 80, "out_of_service": true}]}`
 
 test "a request is read, and its gates are in service and open to 999 unless it says otherwise" {
-  expect parse(sample) == Given {
+  expect parse(sample) == GivenRequest {
     limits: Limits { neighbor_gap: 2, flow_change: 300 },
     gates: [
       GivenGate {

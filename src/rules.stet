@@ -2,14 +2,14 @@
 // record. They share no code with the planner, and don't rest on the C replay.
 import ./old_orders { max_gates, max_notch }
 import ./order_format { Stage }
-import ./request { Gate, Request }
+import ./request { SettledGate, SettledRequest }
 
-pub spec fn is_safe(request: Request, stages: [Stage]) -> Bool {
+pub spec fn is_safe(request: SettledRequest, stages: [Stage]) -> Bool {
   keeps_limits(request, stages) and goes_straight(request.gates, stages)
 }
 
 // A gate only moves toward its target. Since it also ends there, it never passes it.
-pub spec fn goes_straight(gates: [Gate], stages: [Stage]) -> Bool {
+pub spec fn goes_straight(gates: [SettledGate], stages: [Stage]) -> Bool {
   every stage in stages {
     every i, gate in gates {
       (shift(stage, i) <= 0 or gate.target > gate.present)
@@ -20,13 +20,13 @@ pub spec fn goes_straight(gates: [Gate], stages: [Stage]) -> Bool {
 
 // Every gate ends at its target, every stage keeps the neighbor and flow limits, and no gate that's
 // out of service moves. Such an order may still send a gate the long way round.
-pub spec fn keeps_limits(request: Request, stages: [Stage]) -> Bool {
+pub spec fn keeps_limits(request: SettledRequest, stages: [Stage]) -> Bool {
   (every stage in stages { is_allowed(request, stage) })
     and always_keeps_gap(request, stages)
     and every i, gate in request.gates { gate.present + travel(stages, i) == gate.target }
 }
 
-pub spec fn is_allowed(request: Request, stage: Stage) -> Bool {
+pub spec fn is_allowed(request: SettledRequest, stage: Stage) -> Bool {
   stage.group.size == request.gates.size
     and stage.group.has(true)
     and (every i, gate in request.gates { not (stage.group[i] and gate.out_of_service) })
@@ -34,16 +34,16 @@ pub spec fn is_allowed(request: Request, stage: Stage) -> Bool {
 }
 
 // What one notch passes, of all the gates in a group.
-pub spec fn group_flow(gates: [Gate], group: [Bool]) -> Int {
+pub spec fn group_flow(gates: [SettledGate], group: [Bool]) -> Int {
   range_list(0, gates.size).sum(i => if group.get(i) == true { gates[i].flow_per_notch } else { 0 })
 }
 
 // At the start, and after each stage.
-pub spec fn always_keeps_gap(request: Request, stages: [Stage]) -> Bool {
+pub spec fn always_keeps_gap(request: SettledRequest, stages: [Stage]) -> Bool {
   every done in 0..=stages.size { ends_within_gap(request, stages[..done]) }
 }
 
-pub spec fn ends_within_gap(request: Request, stages: [Stage]) -> Bool {
+pub spec fn ends_within_gap(request: SettledRequest, stages: [Stage]) -> Bool {
   every i in 1..request.gates.size {
     left = request.gates[i - 1].present + travel(stages, i - 1)
     right = request.gates[i].present + travel(stages, i)

@@ -3,22 +3,22 @@
 // A history is what the old replay returns: every gate's notch at the start, and then after each
 // stage.
 import ./old_orders { Notch }
-import ./request { Gate, Request }
+import ./request { SettledGate, SettledRequest }
 
-pub spec fn is_safe(request: Request, history: [List<Notch>]) -> Bool {
+pub spec fn is_safe(request: SettledRequest, history: [List<Notch>]) -> Bool {
   history.size >= 1
     and (every openings in history { is_allowed(request, openings) })
     and has_right_ends(request.gates, history[0], history[history.size - 1])
     and every stage in 1..history.size { may_follow(request, history[stage - 1], history[stage]) }
 }
 
-spec fn has_right_ends(gates: [Gate], first: [Notch], last: [Notch]) -> Bool {
+spec fn has_right_ends(gates: [SettledGate], first: [Notch], last: [Notch]) -> Bool {
   every i in 0..gates.size {
     first.get(i) == gates[i].present and last.get(i) == gates[i].target
   }
 }
 
-pub spec fn is_allowed(request: Request, openings: [Notch]) -> Bool {
+pub spec fn is_allowed(request: SettledRequest, openings: [Notch]) -> Bool {
   openings.size == request.gates.size
     and (every i in 0..openings.size { may_stand_at(request.gates[i], openings[i]) })
     and every i in 1..openings.size {
@@ -26,7 +26,7 @@ pub spec fn is_allowed(request: Request, openings: [Notch]) -> Bool {
     }
 }
 
-spec fn may_stand_at(gate: Gate, notch: Int) -> Bool {
+spec fn may_stand_at(gate: SettledGate, notch: Int) -> Bool {
   if gate.out_of_service {
     notch == gate.present
   } else {
@@ -34,25 +34,25 @@ spec fn may_stand_at(gate: Gate, notch: Int) -> Bool {
   }
 }
 
-pub spec fn may_follow(request: Request, before: [Notch], after: [Notch]) -> Bool {
+pub spec fn may_follow(request: SettledRequest, before: [Notch], after: [Notch]) -> Bool {
   is_gradual(request, before, after) and is_progress(request.gates, before, after)
 }
 
 // Some gate moves, and none moves away from its target.
-spec fn is_progress(gates: [Gate], before: [Notch], after: [Notch]) -> Bool {
+spec fn is_progress(gates: [SettledGate], before: [Notch], after: [Notch]) -> Bool {
   before != after and every i in 0..gates.size {
     distance(gates[i], after.get(i) else 0) <= distance(gates[i], before.get(i) else 0)
   }
 }
 
-spec fn distance(gate: Gate, notch: Int) -> Int { (gate.target - notch).abs() }
+spec fn distance(gate: SettledGate, notch: Int) -> Int { (gate.target - notch).abs() }
 
-spec fn is_gradual(request: Request, before: [Notch], after: [Notch]) -> Bool {
+spec fn is_gradual(request: SettledRequest, before: [Notch], after: [Notch]) -> Bool {
   change = total_flow(request.gates, after) - total_flow(request.gates, before)
   change.abs() <= request.limits.flow_change
 }
 
-pub spec fn total_flow(gates: [Gate], openings: [Notch]) -> Int {
+pub spec fn total_flow(gates: [SettledGate], openings: [Notch]) -> Int {
   range_list(0, gates.size).sum(i => gates[i].flow_per_notch * (openings.get(i) else 0))
 }
 
@@ -69,7 +69,7 @@ pub table Breach | message: Str {
 }
 
 // Fails with a Breach unless the history is safe.
-pub fn check(request: Request, history: [List<Notch>]) {
+pub fn check(request: SettledRequest, history: [List<Notch>]) {
   claim never panics
   claim succeeds == is_safe(request, history)
 
@@ -92,7 +92,7 @@ pub fn check(request: Request, history: [List<Notch>]) {
   }
 }
 
-fn check_stage(request: Request, before: [Notch], after: [Notch]) {
+fn check_stage(request: SettledRequest, before: [Notch], after: [Notch]) {
   require before.size == request.gates.size and after.size == request.gates.size
   claim succeeds == may_follow(request, before, after)
 
@@ -105,7 +105,7 @@ fn check_stage(request: Request, before: [Notch], after: [Notch]) {
   if change.abs() > request.limits.flow_change { fail Breach.flow_change }
 }
 
-fn check_openings(request: Request, openings: [Notch]) {
+fn check_openings(request: SettledRequest, openings: [Notch]) {
   claim succeeds == is_allowed(request, openings)
 
   if openings.size != request.gates.size { fail Breach.wrong_gates }
@@ -122,7 +122,7 @@ fn check_openings(request: Request, openings: [Notch]) {
   }
 }
 
-fn flow(gates: [Gate], openings: [Notch]) -> Int {
+fn flow(gates: [SettledGate], openings: [Notch]) -> Int {
   require openings.size == gates.size
   claim result == total_flow(gates, openings)
 
@@ -133,7 +133,13 @@ fn flow(gates: [Gate], openings: [Notch]) -> Int {
 
 // **No harm.** However an order gets there, a repair crew never sees its gate move between two
 // stages, and no gate is driven further open than the dispatcher has said that it can go.
-pub proof fn does_no_harm(request: Request, history: [List<Notch>], gate: Size, a: Size, b: Size) {
+pub proof fn does_no_harm(
+  request: SettledRequest,
+  history: [List<Notch>],
+  gate: Size,
+  a: Size,
+  b: Size,
+) {
   require is_safe(request, history)
   require gate < request.gates.size and a < history.size and b < history.size
   claim if request.gates[gate].out_of_service { history[a][gate] == history[b][gate] }
@@ -142,7 +148,7 @@ pub proof fn does_no_harm(request: Request, history: [List<Notch>], gate: Size, 
 
 // **No hunting.** A gate that has opened a notch never closes one later, or the other way round.
 pub proof fn never_turns_back(
-  request: Request,
+  request: SettledRequest,
   history: [List<Notch>],
   gate: Size,
   a: Size,

@@ -1,16 +1,16 @@
 import ./request { Limits }
 
 // Gate 1 opens, gate 2 closes, and gate 3 is out of service.
-const dam = Request {
+const dam = SettledRequest {
   limits: Limits { neighbor_gap: 2, flow_change: 200 },
   gates: [
-    Gate { present: 1, target: 4, flow_per_notch: 100 },
-    Gate { present: 3, target: 2, flow_per_notch: 200 },
-    Gate { present: 2, target: 2, flow_per_notch: 100, out_of_service: true },
+    SettledGate { present: 1, target: 4, flow_per_notch: 100 },
+    SettledGate { present: 3, target: 2, flow_per_notch: 200 },
+    SettledGate { present: 2, target: 2, flow_per_notch: 100, out_of_service: true },
   ],
 }
 
-fn breach(request: Request, history: List<List<Notch>>) -> Breach? {
+fn breach(request: SettledRequest, history: List<List<Notch>>) -> Breach? {
   check(request, history) catch e { return e }
   none
 }
@@ -39,13 +39,13 @@ test "every stage has to move a gate" {
 
 test "each limit may be met exactly, and not passed, in either direction" {
   (from, to) = each(([Notch(0), 0], [Notch(2), 2]), ([Notch(2), 2], [Notch(0), 0]))
-  gates = [0, 1].map(i => Gate { present: from[i], target: to[i], flow_per_notch: 100 })
+  gates = [0, 1].map(i => SettledGate { present: from[i], target: to[i], flow_per_notch: 100 })
   history: List<List<Notch>> = [from, [to[0], from[1]], to]
 
   exact = Limits { neighbor_gap: 2, flow_change: 200 }
-  expect breach(Request { gates, limits: exact }, history) is none
-  expect breach(Request { gates, limits: Limits { ..exact, neighbor_gap: 1 } }, history)
+  expect breach(SettledRequest { gates, limits: exact }, history) is none
+  expect breach(SettledRequest { gates, limits: Limits { ..exact, neighbor_gap: 1 } }, history)
     == :neighbor_gap
-  expect breach(Request { gates, limits: Limits { ..exact, flow_change: 199 } }, history)
+  expect breach(SettledRequest { gates, limits: Limits { ..exact, flow_change: 199 } }, history)
     == :flow_change
 }

@@ -4,7 +4,7 @@ part proofs/settings
 
 import ./obstacle { GateNumber }
 import ./old_orders { Notch, max_notch }
-import ./request { Given, GivenGate, Limits }
+import ./request { GivenRequest, GivenGate, Limits }
 import ./target_rules { is_free, is_setting, keeps_gap, may_end_at }
 
 // Two settings, which have every gate as low and as high as any setting has it.
@@ -27,7 +27,7 @@ pub Conflict is Shown {
   }
 }
 
-pub spec fn are_bounds(given: Given, bounds: Bounds) -> Bool {
+pub spec fn are_bounds(given: GivenRequest, bounds: Bounds) -> Bool {
   is_setting(given, bounds.least)
     and is_setting(given, bounds.greatest)
     and every notches: List<Notch> {
@@ -42,7 +42,7 @@ pub spec fn is_within(notches: [Notch], bounds: Bounds) -> Bool {
 }
 
 // What the conflict's message says is so, of the gates that it names.
-spec fn is_true_of(given: Given, conflict: Conflict) -> Bool {
+spec fn is_true_of(given: GivenRequest, conflict: Conflict) -> Bool {
   Conflict { high, is_high_fixed, at_least, low, at_most } = conflict
   high <= given.gates.size
     and low <= given.gates.size
@@ -58,7 +58,7 @@ spec fn is_true_of(given: Given, conflict: Conflict) -> Bool {
 }
 
 // Fails with a Conflict if there's no setting.
-pub fn bounds(given: Given) -> Bounds {
+pub fn bounds(given: GivenRequest) -> Bounds {
   claim if succeeds { are_bounds(given, result) }
   claim if fails Conflict(found) { is_true_of(given, found) }
   claim every notches: List<Notch> {
@@ -95,7 +95,7 @@ pub fn bounds(given: Given) -> Bounds {
   Bounds { least, greatest }
 }
 
-fn least_notch(given: Given, i: Size) -> Notch {
+fn least_notch(given: GivenRequest, i: Size) -> Notch {
   require i < given.gates.size
   claim is_least(given, i, result)
 
@@ -107,7 +107,7 @@ fn least_notch(given: Given, i: Size) -> Notch {
   notch
 }
 
-fn greatest_notch(given: Given, i: Size) -> Notch {
+fn greatest_notch(given: GivenRequest, i: Size) -> Notch {
   require i < given.gates.size
   claim is_greatest(given, i, result)
 
@@ -120,13 +120,13 @@ fn greatest_notch(given: Given, i: Size) -> Notch {
 }
 
 // How low and how high a gate could be set if it had no neighbors.
-fn floor(given: Given, i: Size) -> Notch {
+fn floor(given: GivenRequest, i: Size) -> Notch {
   require i < given.gates.size
 
   fixed_notch(given.gates[i], given.limits) else given.gates[i].keep_open
 }
 
-fn ceiling(given: Given, i: Size) -> Notch {
+fn ceiling(given: GivenRequest, i: Size) -> Notch {
   require i < given.gates.size
 
   fixed_notch(given.gates[i], given.limits) else given.gates[i].top_notch
@@ -141,7 +141,7 @@ pub fn fixed_notch(gate: GivenGate, limits: Limits) -> Notch? {
 
 // How many notches apart two gates can be, by way of those between them. A gap that's wider than a
 // gate's whole travel allows nothing more, and could overflow.
-pub fn reach(given: Given, a: Size, b: Size) -> Int {
+pub fn reach(given: GivenRequest, a: Size, b: Size) -> Int {
   require a < given.gates.size and b < given.gates.size
 
   min(given.limits.neighbor_gap, max_notch) * (a - b).abs()

@@ -1,16 +1,16 @@
 // The steps for a release, as README.md gives them under "A total release" and "Keeping a bay
 // open", with no care for speed. It shares no code with release.stet or settings.stet.
 import ./old_orders { Notch }
-import ./request { Given }
+import ./request { GivenRequest }
 
 // Returns none for a free gate.
-pub fn fixed_at(given: Given, i: Int) -> Notch? {
+pub fn fixed_at(given: GivenRequest, i: Int) -> Notch? {
   gate = given.gates[i]
   is_stuck = gate.out_of_service or gate.flow_per_notch > given.limits.flow_change
   if gate.target is not none { gate.target } else if is_stuck { gate.present } else { none }
 }
 
-pub fn is_setting(given: Given, notches: [Int]) -> Bool {
+pub fn is_setting(given: GivenRequest, notches: [Int]) -> Bool {
   for i, notch in notches {
     if notch < 0 or notch > given.gates[i].top_notch { return false }
     if fixed_at(given, i) is some(fixed) and notch != fixed { return false }
@@ -21,7 +21,7 @@ pub fn is_setting(given: Given, notches: [Int]) -> Bool {
   true
 }
 
-pub fn all_settings(given: Given) -> List<List<Int>> {
+pub fn all_settings(given: GivenRequest) -> List<List<Int>> {
   var starts: List<List<Int>> = [[]]
   for gate in given.gates {
     starts = starts.flat_map(start => List.filled_by(gate.top_notch + 1, notch => start + [notch]))
@@ -31,14 +31,14 @@ pub fn all_settings(given: Given) -> List<List<Int>> {
   starts
 }
 
-pub fn total(given: Given, notches: [Int]) -> Int {
+pub fn total(given: GivenRequest, notches: [Int]) -> Int {
   var sum = 0
   for i, notch in notches { sum += notch * given.gates[i].flow_per_notch }
   sum
 }
 
 // `settings` are all that there are, and the release is within their totals.
-pub fn targets(given: Given, settings: [List<Int>], release: Int) -> List<Int> {
+pub fn targets(given: GivenRequest, settings: [List<Int>], release: Int) -> List<Int> {
   start = nearest(given, settings)
   by_steps = take_steps(given, start, release)
   if moves_one_way(given, release, by_steps) { return by_steps }
@@ -55,7 +55,7 @@ pub fn targets(given: Given, settings: [List<Int>], release: Int) -> List<Int> {
   take_steps(eased, if is_higher { lift_bays(given, present, release) } else { present }, release)
 }
 
-fn lift_bays(given: Given, present: [Int], release: Int) -> List<Int> {
+fn lift_bays(given: GivenRequest, present: [Int], release: Int) -> List<Int> {
   var notches = copy present, taken = List<Int>()
   loop {
     var cheapest: Int? = none, least_added = 0
@@ -76,7 +76,7 @@ fn lift_bays(given: Given, present: [Int], release: Int) -> List<Int> {
 }
 
 // Opens the gate, and then works outward, opening each that's left too far below its neighbor.
-fn lift(given: Given, start: [Int], gate: Int, notch: Int) -> List<Int> {
+fn lift(given: GivenRequest, start: [Int], gate: Int, notch: Int) -> List<Int> {
   var notches = copy start
   notches[gate] = notch
   gap = given.limits.neighbor_gap
@@ -87,7 +87,7 @@ fn lift(given: Given, start: [Int], gate: Int, notch: Int) -> List<Int> {
 
 // Unless a given target moves a gate, none closes for a higher flow or opens for a lower one, and
 // none moves for the present flow.
-fn moves_one_way(given: Given, release: Int, notches: [Int]) -> Bool {
+fn moves_one_way(given: GivenRequest, release: Int, notches: [Int]) -> Bool {
   if given.gates.any(gate => (gate.target else gate.present) != gate.present) { return true }
 
   flow = total(given, given.gates.map(gate => Int(gate.present)))
@@ -99,12 +99,12 @@ fn moves_one_way(given: Given, release: Int, notches: [Int]) -> Bool {
   true
 }
 
-fn take_steps(given: Given, start: [Int], release: Int) -> List<Int> {
+fn take_steps(given: GivenRequest, start: [Int], release: Int) -> List<Int> {
   if total(given, start) > release { return step_3(given, start, release) }
   step_2(given, start, given.gates.map(gate => Int(gate.top_notch)), release)
 }
 
-fn step_2(given: Given, start: [Int], highest: [Int], release: Int) -> List<Int> {
+fn step_2(given: GivenRequest, start: [Int], highest: [Int], release: Int) -> List<Int> {
   var notches = copy start
   loop {
     gate = next_gate(given, notches, 1, i => {
@@ -115,7 +115,7 @@ fn step_2(given: Given, start: [Int], highest: [Int], release: Int) -> List<Int>
   }
 }
 
-fn step_3(given: Given, start: [Int], release: Int) -> List<Int> {
+fn step_3(given: GivenRequest, start: [Int], release: Int) -> List<Int> {
   var notches = copy start
   loop {
     gate =
@@ -135,7 +135,7 @@ fn step_3(given: Given, start: [Int], release: Int) -> List<Int> {
 }
 
 // Of the allowed gates whose step gives a setting, returns the one that goes first.
-fn next_gate(given: Given, notches: [Int], step: Int, is_allowed: fn(Int) -> Bool) -> Int? {
+fn next_gate(given: GivenRequest, notches: [Int], step: Int, is_allowed: fn(Int) -> Bool) -> Int? {
   var best: Int? = none
   for i in 0..notches.size {
     if not is_setting(given, stepped(given, notches, i, step)) or not is_allowed(i) { continue }
@@ -147,7 +147,7 @@ fn next_gate(given: Given, notches: [Int], step: Int, is_allowed: fn(Int) -> Boo
 }
 
 // The setting that no other beats at any gate.
-fn nearest(given: Given, settings: [List<Int>]) -> List<Int> {
+fn nearest(given: GivenRequest, settings: [List<Int>]) -> List<Int> {
   var kept = copy settings
   for i, gate in given.gates {
     distance = settings.map(setting => (setting[i] - gate.present).abs()).min()
@@ -158,7 +158,7 @@ fn nearest(given: Given, settings: [List<Int>]) -> List<Int> {
   only
 }
 
-fn stepped(given: Given, notches: [Int], gate: Int, step: Int) -> List<Int> {
+fn stepped(given: GivenRequest, notches: [Int], gate: Int, step: Int) -> List<Int> {
   is_together = given.limits.neighbor_gap == 0
   List.filled_by(notches.size, i => notches[i] + if i == gate or is_together { step } else { 0 })
 }

@@ -5,7 +5,7 @@ import ./balance
 import ./obstacle
 import ./old_orders { Notch, max_gates, max_notch }
 import ./order_format { Stage, max_step }
-import ./request { Gate, Limits, NotchFlow, Request, max_notch_flow }
+import ./request { SettledGate, Limits, NotchFlow, SettledRequest, max_notch_flow }
 import ./rules
 
 pub table Direction | sign: Int {
@@ -26,14 +26,14 @@ pub spec fn all_go(direction: Direction, moves: [Move]) -> Bool {
 
 // The stages take the gates that go in this direction to their targets, within the limits, while
 // all the others stand still.
-pub spec fn is_sweep(request: Request, direction: Direction, stages: [Stage]) -> Bool {
+pub spec fn is_sweep(request: SettledRequest, direction: Direction, stages: [Stage]) -> Bool {
   is_under_way(request, direction, stages) and every i, gate in request.gates {
     rules.travel(stages, i) * direction.sign
       == max((gate.target - gate.present) * direction.sign, 0)
   }
 }
 
-spec fn is_under_way(request: Request, direction: Direction, stages: [Stage]) -> Bool {
+spec fn is_under_way(request: SettledRequest, direction: Direction, stages: [Stage]) -> Bool {
   rules.always_keeps_gap(request, stages) and every stage in stages {
     stage.step * direction.sign > 0 and rules.is_allowed(request, stage)
   }
@@ -43,7 +43,7 @@ spec fn is_under_way(request: Request, direction: Direction, stages: [Stage]) ->
 type Climber { level: Int, left: Notch, flow_per_notch: NotchFlow }
 type Sweep { direction: Direction, limits: Limits, gates: List<Climber> }
 
-pub fn moves(request: Request, direction: Direction) -> List<Move> {
+pub fn moves(request: SettledRequest, direction: Direction) -> List<Move> {
   proved require obstacle.is_clear(request)
   claim all_go(direction, result)
   claim balance.keeps_bank_rule(request, direction.sign, stages_of(result))
@@ -61,12 +61,12 @@ pub fn moves(request: Request, direction: Direction) -> List<Move> {
 
 // The gates that go one way are a bank if they all have equally far to go, and one notch of them
 // all is within the flow limit. Returns none if they aren't.
-fn bank_moves(request: Request, direction: Direction) -> List<Move>? {
+fn bank_moves(request: SettledRequest, direction: Direction) -> List<Move>? {
   claim (result is not none) == balance.has_bank(request, direction.sign)
   claim if result is some(found) { all_go(direction, found) }
   claim balance.keeps_bank_rule(request, direction.sign, stages_of(result else []))
 
-  Request { gates, limits } = request
+  SettledRequest { gates, limits } = request
   first = try gates.first_where(gate => to_go(gate, direction) > 0)
   notches = to_go(first, direction)
   if gates.any(gate => to_go(gate, direction) > 0 and to_go(gate, direction) != notches) {
@@ -98,13 +98,13 @@ fn even_steps(notches: Int, longest: Int) -> List<Int> {
 }
 
 // How many notches a gate has to move in this direction.
-fn to_go(gate: Gate, direction: Direction) -> Int {
+fn to_go(gate: SettledGate, direction: Direction) -> Int {
   max((gate.target - gate.present) * direction.sign, 0)
 }
 
 // Filling each stage to the limit can leave a trickle for the last one. So this searches for the
 // gentlest pace that takes no more stages than that does.
-fn gentlest_moves(request: Request, direction: Direction) -> List<Move> {
+fn gentlest_moves(request: SettledRequest, direction: Direction) -> List<Move> {
   proved require Sweep.new(request, direction).is_sound() and obstacle.is_clear(request)
   claim is_sweep(request, direction, stages_of(result))
 
@@ -130,7 +130,7 @@ fn gentlest_moves(request: Request, direction: Direction) -> List<Move> {
 
 // Divides the whole change in flow into equal shares, and releases one for each stage. A stage may
 // use whatever has been released and not yet used, up to the limit.
-fn paced_moves(request: Request, direction: Direction, shares: Int) -> List<Move> {
+fn paced_moves(request: SettledRequest, direction: Direction, shares: Int) -> List<Move> {
   proved require Sweep.new(request, direction).is_sound() and obstacle.is_clear(request)
   proved require shares >= 1
   claim is_sweep(request, direction, stages_of(result))
@@ -175,7 +175,7 @@ fn Sweep.least_budget(self) -> Int {
   largest
 }
 
-fn Sweep.new(request: Request, direction: Direction) -> Sweep {
+fn Sweep.new(request: SettledRequest, direction: Direction) -> Sweep {
   gates = request.gates.map(gate => Climber {
     level: gate.present * direction.sign,
     left: to_go(gate, direction),

@@ -4,12 +4,12 @@ part proofs/targets
 import ./obstacle { Obstacle }
 import ./order_format { Stage }
 import ./release
-import ./request { Given, Request }
+import ./request { GivenRequest, SettledRequest }
 import ./rules
 import ./target_rules { answers, has_no_order }
 
 // Fails with an Obstacle, a Conflict or OutOfReach, in that order.
-pub fn settle(given: Given) -> Request {
+pub fn settle(given: GivenRequest) -> SettledRequest {
   proved require request.is_complete(given)
   claim never panics
   claim terminates
@@ -27,10 +27,10 @@ pub fn settle(given: Given) -> Request {
 }
 
 // Tells the dispatcher what was worked out. Returns none if there was no release.
-pub fn summary(given: Given, asked: Request) -> Text? {
-  require asked.gates.size == given.gates.size
+pub fn summary(given: GivenRequest, settled: SettledRequest) -> Text? {
+  require settled.gates.size == given.gates.size
 
   wanted = try given.release
-  notches = asked.gates.map(gate => "{gate.target}").join(" ")
-  "release {given.total(asked.target())} of {wanted}, targets {notches}"
+  notches = settled.gates.map(gate => "{gate.target}").join(" ")
+  "release {given.total(settled.target())} of {wanted}, targets {notches}"
 }

@@ -7,7 +7,7 @@ spec fn closings_in(stages: [Stage]) -> [Stage] { stages.filter(stage => stage.s
 // Unless two neighbors go opposite ways, only one of the sweeps moves them. If they do, their
 // difference only moves from its present value toward its target value, and both of those are
 // within the limit.
-proof fn any_merge_is_safe(request: Request, stages: [Stage]) {
+proof fn any_merge_is_safe(request: SettledRequest, stages: [Stage]) {
   require obstacle.is_clear(request)
   require sweep.is_sweep(request, :opening, openings_in(stages))
   require sweep.is_sweep(request, :closing, closings_in(stages))

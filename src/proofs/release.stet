@@ -6,7 +6,7 @@ spec fn is_at_most(low: [Notch], high: [Notch]) -> Bool {
 }
 
 // Both keep the gap, and no gate is higher in `low` than in `high`.
-spec fn is_under(given: Given, low: [Notch], high: [Notch]) -> Bool {
+spec fn is_under(given: GivenRequest, low: [Notch], high: [Notch]) -> Bool {
   gap = given.limits.neighbor_gap
   low.size == given.gates.size
     and is_at_most(low, high)
@@ -15,11 +15,11 @@ spec fn is_under(given: Given, low: [Notch], high: [Notch]) -> Bool {
 }
 
 // Steps of 1, or of -1, lead from these notches to `end`.
-spec fn is_on_course(given: Given, notches: [Notch], end: [Notch], step: Int) -> Bool {
+spec fn is_on_course(given: GivenRequest, notches: [Notch], end: [Notch], step: Int) -> Bool {
   (step == 1 and is_under(given, notches, end)) or (step == -1 and is_under(given, end, notches))
 }
 
-spec fn is_nearest(given: Given, bounds: Bounds, notches: [Notch]) -> Bool {
+spec fn is_nearest(given: GivenRequest, bounds: Bounds, notches: [Notch]) -> Bool {
   is_under(given, bounds.least, notches)
     and is_under(given, notches, bounds.greatest)
     and every i, gate in given.gates {
@@ -27,7 +27,7 @@ spec fn is_nearest(given: Given, bounds: Bounds, notches: [Notch]) -> Bool {
     }
 }
 
-spec fn can_step(given: Given, notches: [Notch], end: [Notch], i: Int, step: Int) -> Bool {
+spec fn can_step(given: GivenRequest, notches: [Notch], end: [Notch], i: Int, step: Int) -> Bool {
   gap = given.limits.neighbor_gap
   0 <= i < notches.size
     and end.size == notches.size
@@ -37,14 +37,14 @@ spec fn can_step(given: Given, notches: [Notch], end: [Notch], i: Int, step: Int
 }
 
 // The notches keep a release's rules on keep_open.
-spec fn keeps_bay_rules(given: Given, release: Int, notches: [Notch]) -> Bool {
+spec fn keeps_bay_rules(given: GivenRequest, release: Int, notches: [Notch]) -> Bool {
   target_rules.closes_none_too_far(given, notches)
     and (is_setting(given, notches) or target_rules.rules_out_settings(given, release))
     and (target_rules.lifts_a_bay(given, notches) or target_rules.rules_out_lifts(given, release))
 }
 
 // Below `highest`, no gate could take one more notch within the gap and the release.
-spec fn is_full(given: Given, release: Int, highest: [Notch], notches: [Notch]) -> Bool {
+spec fn is_full(given: GivenRequest, release: Int, highest: [Notch], notches: [Notch]) -> Bool {
   every higher: List<Notch> {
     every gate in 0..notches.size {
       if target_rules.is_one_higher(higher, notches, gate)
@@ -56,29 +56,29 @@ spec fn is_full(given: Given, release: Int, highest: [Notch], notches: [Notch]) 
   }
 }
 
-spec fn is_low_bay(given: Given, i: Int) -> Bool {
+spec fn is_low_bay(given: GivenRequest, i: Int) -> Bool {
   given.gates.get(i) is some(gate)
     and target_rules.is_free(gate, given.limits)
     and gate.present < gate.keep_open
 }
 
 // Since there's a setting, no lift needs a fixed gate to move, or any to pass its top.
-spec fn can_lift_from(given: Given, notches: [Notch]) -> Bool {
+spec fn can_lift_from(given: GivenRequest, notches: [Notch]) -> Bool {
   is_within_limits(given, notches) and any setting: List<Notch> { is_setting(given, setting) }
 }
 
-spec fn is_raised(given: Given, before: [Notch], after: [Notch]) -> Bool {
+spec fn is_raised(given: GivenRequest, before: [Notch], after: [Notch]) -> Bool {
   is_at_most(before, after) and is_within_limits(given, after)
 }
 
-spec fn lift_fits(given: Given, notches: [Notch], bay: Int, release: Int) -> Bool {
+spec fn lift_fits(given: GivenRequest, notches: [Notch], bay: Int, release: Int) -> Bool {
   notches.size == given.gates.size
     and 0 <= bay < notches.size
     and target_rules.total(given, lifted(given, notches, bay, given.gates[bay].keep_open))
       <= release
 }
 
-proof fn totals_are_within(given: Given, bounds: Bounds) {
+proof fn totals_are_within(given: GivenRequest, bounds: Bounds) {
   require are_bounds(given, bounds)
   claim every notches: List<Notch> {
     if is_setting(given, notches) {
@@ -91,7 +91,7 @@ proof fn totals_are_within(given: Given, bounds: Bounds) {
 
 // Lifting any notches to the least gives a setting, so keep_open makes no difference to the
 // greatest.
-proof fn none_is_above_greatest(given: Given, bounds: Bounds) {
+proof fn none_is_above_greatest(given: GivenRequest, bounds: Bounds) {
   require are_bounds(given, bounds)
   claim every notches: List<Notch> {
     if is_within_limits(given, notches) { is_at_most(notches, bounds.greatest) }
@@ -102,7 +102,7 @@ proof fn none_is_above_greatest(given: Given, bounds: Bounds) {
 }
 
 // Opening a gate adds flow, so for the present flow, targets that close none open none either.
-proof fn only_opens(given: Given, release: Int) {
+proof fn only_opens(given: GivenRequest, release: Int) {
   claim every notches: List<Notch> {
     if is_at_most(target_rules.present(given), notches)
         and target_rules.total(given, notches) <= release {
@@ -111,7 +111,7 @@ proof fn only_opens(given: Given, release: Int) {
   }
 }
 
-proof fn lift_keeps_limits(given: Given, notches: [Notch], bay: Size, notch: Notch) {
+proof fn lift_keeps_limits(given: GivenRequest, notches: [Notch], bay: Size, notch: Notch) {
   require can_lift_from(given, notches) and is_low_bay(given, bay)
   require notch <= given.gates[bay].keep_open
   claim is_raised(given, notches, lifted(given, notches, bay, notch))
@@ -126,8 +126,8 @@ proof fn lift_keeps_limits(given: Given, notches: [Notch], bay: Size, notch: Not
 }
 
 // Any targets that get a bay to its keep_open, and close no gate, are at least that bay's lift.
-proof fn some_lift_fits(given: Given, release: Int) {
-  require not target_rules.moves_by_hand(given)
+proof fn some_lift_fits(given: GivenRequest, release: Int) {
+  require not target_rules.target_moves_a_gate(given)
   require target_rules.total(given, target_rules.present(given)) <= release
   claim target_rules.rules_out_lifts(given, release) or any bay in 0..given.gates.size {
     is_low_bay(given, bay) and lift_fits(given, target_rules.present(given), bay, release)
@@ -150,7 +150,7 @@ proof fn some_lift_fits(given: Given, release: Int) {
   }
 }
 
-proof fn full_if_none_fits(given: Given, release: Int, highest: [Notch], notches: [Notch]) {
+proof fn full_if_none_fits(given: GivenRequest, release: Int, highest: [Notch], notches: [Notch]) {
   require is_under(given, notches, highest)
   claim is_full(given, release, highest, notches) or any i in 0..notches.size {
     can_step(given, notches, highest, i, 1)
@@ -170,7 +170,7 @@ proof fn full_if_none_fits(given: Given, release: Int, highest: [Notch], notches
   }
 }
 
-proof fn level_leaves_no_room(given: Given, release: Int, level: [Notch]) {
+proof fn level_leaves_no_room(given: GivenRequest, release: Int, level: [Notch]) {
   require level.size == given.gates.size and keeps_gap(level, 0) and given.limits.neighbor_gap == 0
   require target_rules.is_close_below(given, release, target_rules.total(given, level))
   claim target_rules.leaves_no_room(given, release, level)
@@ -186,9 +186,9 @@ proof fn level_leaves_no_room(given: Given, release: Int, level: [Notch]) {
 
 // If a gate has to be lifted, every setting opens one, and one that closes none is at least
 // `start`.
-proof fn lifting_breaks_a_rule(given: Given, bounds: Bounds, start: [Notch], release: Int) {
+proof fn lifting_breaks_a_rule(given: GivenRequest, bounds: Bounds, start: [Notch], release: Int) {
   require are_bounds(given, bounds) and is_nearest(given, bounds, start)
-  require not target_rules.moves_by_hand(given) and release < target_rules.total(given, start)
+  require not target_rules.target_moves_a_gate(given) and release < target_rules.total(given, start)
   claim is_at_most(bounds.least, target_rules.present(given))
     or target_rules.rules_out_settings(given, release)
 
@@ -200,7 +200,7 @@ proof fn lifting_breaks_a_rule(given: Given, bounds: Bounds, start: [Notch], rel
 }
 
 proof fn step_keeps_course(
-  given: Given,
+  given: GivenRequest,
   before: [Notch],
   end: [Notch],
   gate: Int,
@@ -218,7 +218,7 @@ proof fn step_keeps_course(
     == target_rules.total(given, before) + step * given.gates[gate].flow_per_notch
 }
 
-proof fn some_gate_can_step(given: Given, notches: [Notch], end: [Notch], step: Int) {
+proof fn some_gate_can_step(given: GivenRequest, notches: [Notch], end: [Notch], step: Int) {
   require is_on_course(given, notches, end, step) and given.limits.neighbor_gap > 0
   claim notches == end or any i in 0..notches.size { can_step(given, notches, end, i, step) }
 
@@ -229,7 +229,13 @@ proof fn some_gate_can_step(given: Given, notches: [Notch], end: [Notch], step: 
 
 // A gate that's short of its end can only be blocked by a neighbor that's further behind, and which
 // is then short of its own.
-proof fn follow_blockers(given: Given, notches: [Notch], end: [Notch], step: Int, gate: Int) {
+proof fn follow_blockers(
+  given: GivenRequest,
+  notches: [Notch],
+  end: [Notch],
+  step: Int,
+  gate: Int,
+) {
   require is_on_course(given, notches, end, step) and given.limits.neighbor_gap > 0
   require 0 <= gate < notches.size and notches[gate] != end[gate]
   claim any i in 0..notches.size { can_step(given, notches, end, i, step) }
@@ -243,7 +249,7 @@ proof fn follow_blockers(given: Given, notches: [Notch], end: [Notch], step: Int
   }
 }
 
-pub proof fn level_total(given: Given, notches: [Notch]) {
+pub proof fn level_total(given: GivenRequest, notches: [Notch]) {
   require notches.size == given.gates.size and keeps_gap(notches, 0)
   claim every notch in notches { notch == notches[0] }
   claim target_rules.total(given, notches)
@@ -252,7 +258,7 @@ pub proof fn level_total(given: Given, notches: [Notch]) {
   first_gates_total(given, notches, notches.size)
 }
 
-proof fn first_gates_total(given: Given, notches: [Notch], count: Int) {
+proof fn first_gates_total(given: GivenRequest, notches: [Notch], count: Int) {
   require notches.size == given.gates.size and 0 <= count <= notches.size
   require every notch in notches { notch == notches[0] }
   claim range_list(0, count).sum(i => given.gates[i].flow_per_notch * (notches.get(i) else 0))

@@ -83,7 +83,7 @@ spec fn Climber.is_after(self, before: Climber, rise: Int) -> Bool {
 
 // The stages so far keep the limits, and have brought the request's gates to where the sweep has
 // them.
-spec fn Sweep.follows(self, request: Request, stages: [Stage]) -> Bool {
+spec fn Sweep.follows(self, request: SettledRequest, stages: [Stage]) -> Bool {
   is_under_way(request, @direction, stages)
     and @limits == request.limits
     and @gates.size == request.gates.size
@@ -98,7 +98,7 @@ spec fn Sweep.follows(self, request: Request, stages: [Stage]) -> Bool {
 
 // The neighbor limit can't shorten a bank's steps. Its gates keep their differences, and the
 // difference from any other gate only moves from its present value toward its target value.
-proof fn bank_is_sweep(request: Request, direction: Direction, stages: [Stage]) {
+proof fn bank_is_sweep(request: SettledRequest, direction: Direction, stages: [Stage]) {
   require obstacle.is_clear(request) and balance.has_bank(request, direction.sign)
   require balance.keeps_bank_rule(request, direction.sign, stages)
   claim is_sweep(request, direction, stages)
@@ -133,7 +133,7 @@ proof fn travel_together(direction: Direction, group: [Bool], stages: [Stage]) {
 }
 
 // With a neighbor gap of 0, all the gates make the same move, so any that move are a bank.
-proof fn starts_sound(request: Request, direction: Direction) {
+proof fn starts_sound(request: SettledRequest, direction: Direction) {
   require obstacle.is_clear(request) and not balance.has_bank(request, direction.sign)
   claim Sweep.new(request, direction).is_sound()
 
@@ -144,7 +144,7 @@ proof fn starts_sound(request: Request, direction: Direction) {
   }
 }
 
-proof fn starts_following(request: Request, direction: Direction) {
+proof fn starts_following(request: SettledRequest, direction: Direction) {
   require obstacle.is_clear(request)
   claim Sweep.new(request, direction).follows(request, [])
 }
@@ -189,7 +189,7 @@ proof fn run_adds_flow(gates: [Climber], before: [Bool], start: Int, end: Int, a
 }
 
 proof fn keeps_following(
-  request: Request,
+  request: SettledRequest,
   stages: [Stage],
   before: Sweep,
   stage: Stage,
@@ -231,7 +231,7 @@ proof fn rise_uses_flow(before: [Climber], step: Int, members: [Bool], after: [C
   }
 }
 
-proof fn ends_as_sweep(request: Request, stages: [Stage], sweep: Sweep) {
+proof fn ends_as_sweep(request: SettledRequest, stages: [Stage], sweep: Sweep) {
   require sweep.follows(request, stages) and sweep.flow_left() <= 0
   claim is_sweep(request, sweep.direction, stages)
 }
@@ -248,7 +248,7 @@ proof fn some_gate_is_free(sweep: Sweep, budget: Int) {
   }
 }
 
-proof fn is_short(request: Request, direction: Direction, stages: [Stage]) {
+proof fn is_short(request: SettledRequest, direction: Direction, stages: [Stage]) {
   require is_under_way(request, direction, stages)
   require every i in 0..request.gates.size { rules.travel(stages, i).abs() <= max_notch }
   claim stages.size <= rules.max_stages
