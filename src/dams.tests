@@ -17,9 +17,21 @@ pub fn dam(present: [Notch], target: [Notch], gap: Limit, flow: Limit) -> Settle
 
 // The same, in which a gate may have no target.
 pub fn given_dam(present: [Notch], target: [Notch?], gap: Limit, flow: Limit) -> GivenRequest {
-  var given = dam(present, present, gap, flow).by_hand()
+  var given = as_given(dam(present, present, gap, flow))
   for i, notch in target { given.gates[i].target = notch }
   given
+}
+
+// The same request, as a dispatcher would give it with every target.
+pub fn as_given(request: SettledRequest) -> GivenRequest {
+  gates = request.gates.map(gate => GivenGate {
+    present: gate.present,
+    target: gate.target,
+    flow_per_notch: gate.flow_per_notch,
+    out_of_service: gate.out_of_service,
+  })
+
+  GivenRequest { limits: request.limits, gates }
 }
 
 // The openings of three gates that each have the notches 0 to 2.

@@ -12,7 +12,7 @@ import json
 import system
 import ./agreement
 import ./balance
-import ./obstacle { Obstacle }
+import ./obstacle
 import ./old_orders { BadOrder, OldOrders }
 import ./order_format { Stage }
 import ./plan
@@ -62,6 +62,8 @@ table Trouble  | exit_code: u8 {
 type Failure { trouble: Trouble, message: Text }
 
 fn checked_order(settled: SettledRequest) -> Text {
+  proved require obstacle.is_clear(settled)
+
   stages = plan.stages(settled)
   order = order_format.text(settled.present(), stages)
   history = OldOrders.replay(order)
@@ -98,10 +100,8 @@ fn run(options: Options) {
   }
 
   settled = targets.settle(given) catch e { fail no_order("{e}") }
-  proof targets.any_answer_will_do(given, settled)
   order = checked_order(settled) catch e {
     fail match e {
-      Obstacle(found) => no_order("{found}")
       BadOrder(bad) => failed_check("the old replay stopped at line {bad.line}: {bad.reason}")
       Breach(breach) => failed_check(breach.message)
     }

@@ -4,6 +4,7 @@ import ./old_orders { max_gates }
 import ./order_format { Stage }
 import ./request { SettledGate, GivenRequest, GivenGate, SettledRequest }
 import ./rules
+import ./target_rules { answers }
 
 // Gates are numbered from 1 here, as a dispatcher counts them.
 pub type GateNumber = Int where 1 <= it <= max_gates
@@ -31,7 +32,9 @@ pub Obstacle is Shown {
   }
 }
 
-// The request has no obstacle.
+// The request has no obstacle, so an order exists. Of the gates that still have to open, the lowest
+// can always open a notch without leaving a neighbor too far behind, and likewise the highest can
+// always close. Only a neighbor gap of 0 forces gates to move together.
 pub spec fn is_clear(request: SettledRequest) -> Bool {
   SettledRequest { gates, limits } = request
   (every gate in gates {
@@ -70,24 +73,35 @@ pub spec fn is_true_of(given: GivenRequest, obstacle: Obstacle) -> Bool {
   }
 }
 
-spec fn is_moved(gate: GivenGate) -> Bool { gate.target is some(target) and target != gate.present }
-
-// If there's no obstacle, an order exists. Of the gates that still have to open, the lowest can
-// always open a notch without leaving a neighbor too far behind, and likewise the highest can
-// always close. Only a neighbor gap of 0 forces gates to move together.
-pub fn find(request: SettledRequest) -> Obstacle? {
-  claim (result is none) == is_clear(request)
-  claim if result is some(found) { is_true_of(request.by_hand(), found) }
-
-  given = request.by_hand()
-  proof level_gates_move_together(request.gates)
-  find_in_given(given)
+// There's no obstacle in the present notches or the given targets.
+pub spec fn has_none(given: GivenRequest) -> Bool {
+  GivenRequest { gates, limits, .. } = given
+  (every gate in gates {
+    not is_moved(gate) or (not gate.out_of_service and gate.flow_per_notch <= limits.flow_change)
+  })
+    and (every left in 1..gates.size {
+      not is_true_of(given, :present_gap(left)) and not is_true_of(given, :target_gap(left))
+    })
+    and not is_true_of(given, :all_must_move_together)
 }
+
+spec fn has_every_target(given: GivenRequest) -> Bool {
+  every gate in given.gates { gate.target is not none }
+}
+
+spec fn is_moved(gate: GivenGate) -> Bool { gate.target is some(target) and target != gate.present }
 
 // Finds an obstacle in the present notches or the given targets, which no choice of the other
 // targets could remove.
-pub fn find_in_given(given: GivenRequest) -> Obstacle? {
-  claim if result is some(found) { is_true_of(given, found) }
+pub fn find(given: GivenRequest) -> Obstacle? {
+  claim if result is some(found) { is_true_of(given, found) } else { has_none(given) }
+
+  // If every target is given, this finds all that can be in the way.
+  claim every settled: SettledRequest {
+    if has_every_target(given) and answers(given, settled) { (result is none) == is_clear(settled) }
+  } by {
+    level_gates_move_together(settled.gates)
+  }
 
   GivenRequest { gates, limits, .. } = given
   if gates.find_where(gate => gate.out_of_service and gate.must_move()) is some(i) {
@@ -107,13 +121,31 @@ pub fn find_in_given(given: GivenRequest) -> Obstacle? {
     return :notch_too_large(i + 1)
   }
 
-  if limits.neighbor_gap == 0
-      and gates.any(gate => gate.must_move())
-      and gates.sum(gate => gate.flow_per_notch) > limits.flow_change {
-    return :all_must_move_together
+  if is_locked(given) and gates.any(gate => gate.must_move()) { return :all_must_move_together }
+  none
+}
+
+// Finds the one obstacle that has to wait for a release's targets. They keep the gap, and only move
+// gates that could move alone. But whether they move any isn't known until they're worked out.
+pub fn find_in_release(given: GivenRequest, settled: SettledRequest) -> Obstacle? {
+  proved require has_none(given) and given.release is not none and answers(given, settled)
+  claim (result is none) == is_clear(settled)
+  claim if result is some(found) {
+    found is :all_must_move_together
+      and settled.limits.neighbor_gap == 0
+      and (any gate in settled.gates { gate.target != gate.present })
+      and settled.gates.sum(gate => gate.flow_per_notch) > settled.limits.flow_change
   }
 
-  none
+  proof level_gates_move_together(settled.gates)
+  moves_a_gate = settled.gates.any(gate => gate.target != gate.present)
+  if is_locked(given) and moves_a_gate { :all_must_move_together } else { none }
+}
+
+// The gates can only move together, and one notch of them all is more than a stage may change.
+fn is_locked(given: GivenRequest) -> Bool {
+  given.limits.neighbor_gap == 0
+    and given.gates.sum(gate => gate.flow_per_notch) > given.limits.flow_change
 }
 
 // Gates that are level at the start and at the end either all move, or none does.

@@ -1,17 +1,14 @@
-import ./dams { dam, each_small_request, given_dam, small_openings, tight_request }
+import ./dams { as_given, dam, each_small_request, given_dam, small_openings, tight_request }
 import ./old_orders { Notch }
 
 test find {
-  dam([0, 0, 0], [2, 4, 2], 2, 100) => none
-  dam([0, 0, 3], [0, 0, 0], 2, 100) => :present_gap(2)
-  dam([0, 0, 0], [3, 0, 0], 2, 100) => :target_gap(1)
-  dam([0, 1, 0], [0, 0, 0], 2, 99)  => :notch_too_large(2)
-  dam([0, 1, 0], [0, 1, 0], 2, 0)   => none
-  dam([1, 1, 1], [5, 5, 5], 0, 299) => :all_must_move_together
-  dam([1, 1, 1], [5, 5, 5], 0, 300) => none
-}
-
-test find_in_given {
+  given_dam([0, 0, 0], [2, 4, 2], 2, 100)          => none
+  given_dam([0, 0, 3], [0, 0, 0], 2, 100)          => :present_gap(2)
+  given_dam([0, 0, 0], [3, 0, 0], 2, 100)          => :target_gap(1)
+  given_dam([0, 1, 0], [0, 0, 0], 2, 99)           => :notch_too_large(2)
+  given_dam([0, 1, 0], [0, 1, 0], 2, 0)            => none
+  given_dam([1, 1, 1], [5, 5, 5], 0, 299)          => :all_must_move_together
+  given_dam([1, 1, 1], [5, 5, 5], 0, 300)          => none
   given_dam([0, 0, 3], [none, none, none], 2, 100) => :present_gap(2)
   given_dam([0, 0, 0], [none, 3, 0], 2, 100)       => :target_gap(2)
   given_dam([0, 0, 0], [none, 9, none], 2, 100)    => none
@@ -25,7 +22,7 @@ test find_in_given {
 test "a gate that's out of service can't be given a new target" {
   var request = dam([0, 0], [0, 1], 2, 100)
   request.gates[1].out_of_service = true
-  expect find(request) == :out_of_service(2)
+  expect find(as_given(request)) == :out_of_service(2)
 }
 
 // The model below is written from the spec, and tries every record that the format has, even one
@@ -73,7 +70,7 @@ test "there's an obstacle just when a search of every order finds none" {
   all_openings = small_openings()
   each_small_request(request => {
     is_possible = keeps_gap(request, request.present()) and can_reach_target(request, all_openings)
-    expect (find(request) is none) == is_possible
+    expect (find(as_given(request)) is none) == is_possible
   })
 }
 
@@ -87,5 +84,5 @@ test "the search agrees on dams of one to four unlike gates, with any out of ser
   request = tight_request(seed)
   is_possible = keeps_gap(request, request.present())
     and can_reach_target(request, openings_of(request.gates.size))
-  expect (find(request) is none) == is_possible
+  expect (find(as_given(request)) is none) == is_possible
 }

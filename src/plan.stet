@@ -9,23 +9,14 @@ import ./request { SettledRequest }
 import ./rules
 import ./sweep { Direction, Move }
 
-// Fails with an Obstacle if there's no order.
+// `targets.settle` has refused any request that has no order, so this can't fail.
 pub fn stages(request: SettledRequest) -> List<Stage> {
+  proved require obstacle.is_clear(request)
   claim never panics
   claim terminates
-  claim if succeeds {
-    rules.is_safe(request, result) and balance.is_balanced(request, result)
-  }
+  claim rules.is_safe(request, result) and balance.is_balanced(request, result)
+  claim result.size <= rules.max_stages
 
-  claim succeeds == obstacle.is_clear(request)
-  claim if succeeds { result.size <= rules.max_stages }
-  claim every order: List<Stage> {
-    if rules.keeps_limits(request, order) { succeeds }
-  } by {
-    obstacle.is_clear_if_possible(request, order)
-  }
-
-  if obstacle.find(request) is some(found) { fail found }
   merged = interleave(sweep.moves(request, :opening), sweep.moves(request, :closing))
   proof any_merge_is_safe(request, merged)
   proof rules.has_few_stages(request.gates.size, merged)

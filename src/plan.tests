@@ -1,4 +1,4 @@
-import ./dams { dam, each_small_request, possible_request, request_with_banks }
+import ./dams { as_given, dam, each_small_request, possible_request, request_with_banks }
 import ./old_orders { Notch, OldOrders }
 import ./order_format
 import ./request { Limit }
@@ -48,13 +48,11 @@ test "a large gate that's waiting doesn't hold a small one to single notches" {
   expect records(request) == ["+9 .X", "+9 .X", "+1 X."]
 }
 
-test "a request that has an obstacle gets no stages" {
-  expect stages(dam([0, 0], [1, 3], 1, 100)) fails :target_gap(1)
-}
-
 test "every small request that has no obstacle gets a safe order" {
   each_small_request(request => {
-    if obstacle.find(request) is none { expect safety.check(request, replayed(request)) succeeds }
+    if obstacle.find(as_given(request)) is none {
+      expect safety.check(request, replayed(request)) succeeds
+    }
   })
 }
 

@@ -100,20 +100,6 @@ pub fn GivenRequest.with_targets(self, targets: [Notch]) -> SettledRequest {
   SettledRequest { limits: @limits, gates }
 }
 
-// The same request, as a dispatcher would give it with every target.
-pub fn SettledRequest.by_hand(self) -> GivenRequest {
-  claim result.release is none and is_complete(result) and target_rules.answers(result, self)
-
-  gates = @gates.map(gate => GivenGate {
-    present: gate.present,
-    target: gate.target,
-    flow_per_notch: gate.flow_per_notch,
-    out_of_service: gate.out_of_service,
-  })
-
-  GivenRequest { limits: @limits, gates }
-}
-
 // The flow that the gates pass at these notches.
 pub fn GivenRequest.total(self, notches: [Notch]) -> Int {
   require notches.size == @gates.size

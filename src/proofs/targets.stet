@@ -28,7 +28,7 @@ proof fn is_not_clear(given: GivenRequest, found: Obstacle, settled: SettledRequ
 }
 
 // If some targets that keep the rules have an order, they all do.
-pub proof fn any_answer_will_do(given: GivenRequest, settled: SettledRequest) {
+proof fn any_answer_will_do(given: GivenRequest, settled: SettledRequest) {
   require request.is_complete(given) and answers(given, settled)
   claim obstacle.is_clear(settled) or has_no_order(given)
 
