@@ -1,42 +1,49 @@
 // These tests run the real main and the real C replay on a simulated machine.
+import json
 import server/scenarios {
   CommandResult, check_all_or_nothing, check_concurrent, main_host, read_file, run_command,
   start_command, write_file,
 }
+import ./commands {
+  dam, flood_json, flood_order, flood_with, gate, lines, refused, released, run_release,
+  run_request, warning,
+}
 import ./old_orders { Notch }
 
-const flood: Str = embed "../examples/flood.json"
-const sample_release: Str = embed "../examples/release.json"
+const release_json: Str = embed "../examples/release.json"
 const earlier_order = "an earlier order\n"
-const flood_order = """
-  SPILLWAY 05
-  FROM 000 000 000 002 004
-  00001 +2 XX...
-  00002 -4 ....X
-  00003 +2 XXX..
-  00004 +2 XXX..
-  00005 +1 ..X..
-  END 00005
 
-  """
-
+// Runs a scene on a machine that has the command, the example requests and an earlier order.
 fn with_tool(scene: fn()) {
-  gentle = flood.replace("600", "300")
   scenarios.run(
     main,
     autostart: false,
-    files: [
-      ("flood.json", flood),
-      ("gentle.json", gentle),
-      ("release.json", sample_release),
-      ("order", earlier_order),
-    ],
+    files: [("flood.json", flood_json), ("release.json", release_json), ("order", earlier_order)],
     scene,
   )
 }
 
-fn refused(exit_code: u8, message: Str) -> CommandResult {
-  CommandResult { exit_code, stderr: "spillway: {message}\n" }
+// A replay that disagrees with the planner, as it would if either had a bug.
+type FaultyReplay = refuses | stops_short | turns_back
+
+FaultyReplay is OldOrders {
+  forward write
+
+  fn replay(self, _order: Str) -> List<List<Notch>> fails BadOrder {
+    match self {
+      :refuses => fail BadOrder { line: 3, reason: "no gate moves" }
+      :stops_short => [[0, 0, 0, 2, 4]]
+      :turns_back => [
+        [0, 0, 0, 2, 4],
+        [0, 0, 0, 2, 0],
+        [0, 0, 0, 2, 1],
+        [0, 0, 0, 2, 0],
+        [2, 2, 2, 2, 0],
+        [4, 4, 4, 2, 0],
+        [6, 6, 5, 2, 0],
+      ]
+    }
+  }
 }
 
 test "an order is printed, or saved" with scenarios {
@@ -48,25 +55,28 @@ test "an order is printed, or saved" with scenarios {
 }
 
 test "if there's no order, it says why and writes nothing" with scenarios {
-  (part, replacement, reason) = each(
+  (request, reason) = each(
     (
-      `"target": 2`,
-      `"target": 3`,
+      flood_with(flood => flood.gates[3].target = 3),
       "gate 4 is out of service, but its target isn't its present notch",
     ),
-    (`"present": 4`, `"present": 6`, "gates 4 and 5 are already further apart than neighbor_gap"),
     (
-      `"target": 5`,
-      `"target": 6`,
+      flood_with(flood => flood.gates[4].present = 6),
+      "gates 4 and 5 are already further apart than neighbor_gap",
+    ),
+    (
+      flood_with(flood => flood.gates[2].target = 6),
       "the targets of gates 3 and 4 are further apart than neighbor_gap",
     ),
-    ("600", "149", "one notch of gate 5 changes the flow by more than flow_change"),
+    (
+      flood_with(flood => flood.limits.flow_change = 149),
+      "one notch of gate 5 changes the flow by more than flow_change",
+    ),
   )
 
   with_tool(() => {
-    write_file("bad.json", flood.replace(part, replacement))
     for out in ["", "--out order", "--out new"] {
-      expect run_command("bad.json {out}") == refused(1, "no order: {reason}")
+      expect run_request(request, out) == refused(1, "no order: {reason}")
     }
 
     expect read_file("order") == earlier_order and read_file("new") is none
@@ -75,11 +85,10 @@ test "if there's no order, it says why and writes nothing" with scenarios {
 
 test "a request that can't be read is refused" with scenarios {
   with_tool(() => {
-    write_file("bad.json", flood.replace("150", "0"))
-    expect run_command("bad.json")
-      == refused(2, `bad.json: "gates[4].flow_per_notch": must be 1 to 1000000`)
-    write_file("bad.json", flood.replace(`"target": 5,`, ""))
-    expect run_command("bad.json") == refused(2, `bad.json: "gates[2].target": is needed`)
+    expect run_request(flood_with(flood => flood.gates[4].flow_per_notch = 0))
+      == refused(2, `request.json: "gates[4].flow_per_notch": must be 1 to 1000000`)
+    expect run_request(flood_with(flood => flood.gates[2].target = none))
+      == refused(2, `request.json: "gates[2].target": is needed`)
     expect run_command("missing") == refused(2, `"missing": no such file or folder`)
     expect run_command("").exit_code == 2
   })
@@ -87,15 +96,11 @@ test "a request that can't be read is refused" with scenarios {
 
 test "a target above its gate's top notch is refused" with scenarios {
   with_tool(() => {
-    write_file(
-      "bad.json",
-      `{"limits": {"neighbor_gap": 2, "flow_change": 1000}, "gates": [`
-        + `{"present": 0, "target": 4, "flow_per_notch": 100},`
-        + `{"present": 0, "target": 5, "flow_per_notch": 100, "top_notch": 4}]}`,
-    )
-
-    expect run_command("bad.json")
-      == refused(2, `bad.json: "gates[1]": must not have a present or target above its top_notch`)
+    expect run_request(dam(2, 1000, [gate(0, target: 4), gate(0, target: 5, top_notch: 4)]))
+      == refused(
+        2,
+        `request.json: "gates[1]": must not have a present or target above its top_notch`,
+      )
   })
 }
 
@@ -103,7 +108,7 @@ test "the order never replaces its request" with scenarios {
   with_tool(() => {
     expect run_command("flood.json --out ./flood.json")
       == refused(2, "--out would overwrite the request")
-    expect read_file("flood.json") == flood
+    expect read_file("flood.json") == flood_json
   })
 }
 
@@ -124,8 +129,8 @@ test "an --out that can't be reached is a failed save, and not a bad request" wi
     expect run_command("flood.json --out order")
       == refused(3, `can't write the order: "order": access is denied`)
 
-    write_file("bad.json", flood.replace("600", "149"))
-    expect run_command("bad.json --out order").exit_code == 1
+    impossible = flood_with(flood => flood.limits.flow_change = 149)
+    expect run_request(impossible, "--out order").exit_code == 1
   })
 }
 
@@ -134,12 +139,21 @@ test "whatever fails, the file holds the earlier order or the whole new one" wit
 }
 
 test "two runs that save to one file leave one whole order" with scenarios {
-  with_tool(() => check_concurrent("flood.json --out order", "gentle.json --out order"))
+  with_tool(() => {
+    write_file("gentle.json", json.encode(flood_with(flood => flood.limits.flow_change = 300)))
+    check_concurrent("flood.json --out order", "gentle.json --out order")
+  })
 }
 
 test "the targets for a release are told once its order is printed or saved" with scenarios {
-  order = "SPILLWAY 05\nFROM 000 000 000 000 000\n"
-    + "00001 +2 XXXX.\n00002 +2 .XX.X\n00003 +1 X..XX\nEND 00003\n"
+  order = lines([
+    "SPILLWAY 05",
+    "FROM 000 000 000 000 000",
+    "00001 +2 XXXX.",
+    "00002 +2 .XX.X",
+    "00003 +1 X..XX",
+    "END 00003",
+  ])
   stderr = "release 1700 of 1750, targets 3 4 4 3 3\n"
   with_tool(() => {
     expect run_command("release.json") == CommandResult { stdout: order, stderr }
@@ -150,28 +164,8 @@ test "the targets for a release are told once its order is printed or saved" wit
   })
 }
 
-// A gate that passes 100 for each notch, with any other fields.
-fn gate(present: Int, others: Str = "") -> Text {
-  `{"present": ` + "{present}, {others}" + `"flow_per_notch": 100}`
-}
-
-const jammed = `"out_of_service": true, `
-
-fn run_release(gap: Int, flow: Int, release: Int, gates: List<Text>) -> CommandResult {
-  limits = `{"neighbor_gap": ` + "{gap}, \"flow_change\": {flow}}"
-  write_file(
-    "r.json",
-    `{"limits": ` + "{limits}, \"release\": {release}, \"gates\": [{gates.join(", ")}]}",
-  )
-  run_command("r.json")
-}
-
-fn released(summary: Str, lines: List<Text>) -> CommandResult {
-  CommandResult { stdout: lines.join("\n") + "\n", stderr: "{summary}\n" }
-}
-
 test "a release ramps around a jammed bay" with scenarios {
-  gates = [gate(0), gate(0), gate(0, jammed)] + List.filled(4, gate(0))
+  gates = [gate(0), gate(0), gate(0, out_of_service: true)] + List.filled(4, gate(0))
   with_tool(() => {
     expect run_release(2, 1500, 2400, gates)
       == released("release 2400 of 2400, targets 4 2 0 2 4 6 6", [
@@ -200,12 +194,7 @@ test "a lower release closes gates from the banks inward" with scenarios {
 
 test "a release is made up by the gates that are small enough, and below their tops"
     with scenarios {
-  gates = [
-    gate(2),
-    gate(2).replace("100", "350"),
-    gate(2, `"top_notch": 3, `),
-    gate(2).replace("100", "900"),
-  ]
+  gates = [gate(2), gate(2, flow: 350), gate(2, top_notch: 3), gate(2, flow: 900)]
   with_tool(() => {
     expect run_release(2, 800, 3240, gates) == released("release 3200 of 3240, targets 4 2 3 2", [
       "SPILLWAY 04",
@@ -218,7 +207,7 @@ test "a release is made up by the gates that are small enough, and below their t
 }
 
 test "the other gates make up for one that's given a target" with scenarios {
-  gates = [gate(4, `"target": 0, `)] + List.filled(5, gate(4))
+  gates = [gate(4, target: 0)] + List.filled(5, gate(4))
   with_tool(() => {
     expect run_release(3, 400, 2400, gates)
       == released("release 2400 of 2400, targets 0 3 6 5 5 5", [
@@ -249,21 +238,21 @@ test "with a gap of 0, a release moves all gates together" with scenarios {
 test "a release that's out of reach is refused, with the least and greatest totals" with scenarios {
   release = each(699, 1101)
   with_tool(() => {
-    expect run_release(1, 500, release, [gate(3), gate(3, jammed), gate(3)]) == refused(
-      1,
-      "no order: a release of {release} is out of reach: the gates can be set to pass 700 to 1100",
-    )
+    expect run_release(1, 500, release, [gate(3), gate(3, out_of_service: true), gate(3)])
+      == refused(
+        1,
+        "no order: a release of {release} is out of reach: the gates can be set to pass 700 to 1100",
+      )
   })
 }
 
 test "if there's no setting, two gates that conflict are named" with scenarios {
   with_tool(() => {
-    expect run_release(1, 500, 0, [gate(3, `"top_notch": 4, `), gate(3), gate(3, `"target": 7, `)])
-      == refused(
-        1,
-        "no order: gates 1 and 3 would end further apart than neighbor_gap allows: "
-          + "gate 3 is fixed at notch 7, and gate 1 can't be above 4",
-      )
+    expect run_release(1, 500, 0, [gate(3, top_notch: 4), gate(3), gate(3, target: 7)]) == refused(
+      1,
+      "no order: gates 1 and 3 would end further apart than neighbor_gap allows: "
+        + "gate 3 is fixed at notch 7, and gate 1 can't be above 4",
+    )
   })
 }
 
@@ -271,11 +260,13 @@ test "an obstacle comes first if it's in the present notches or a given target" 
   together =
     "neighbor_gap is 0, so all gates move together, and one notch of all exceeds flow_change"
   with_tool(() => {
-    expect run_release(1, 500, 9999, [gate(0, jammed), gate(2, jammed)])
+    expect run_release(1, 500, 9999, [gate(0, out_of_service: true), gate(2, out_of_service: true)])
       == refused(1, "no order: gates 1 and 2 are already further apart than neighbor_gap")
-    expect run_release(1, 500, 9999, [gate(0, jammed), gate(0, jammed + `"target": 5, `)])
-      == refused(1, "no order: gate 2 is out of service, but its target isn't its present notch")
-    expect run_release(0, 199, 9999, [gate(0), gate(0, `"target": 5, `)])
+    expect run_release(1, 500, 9999, [
+      gate(0, out_of_service: true),
+      gate(0, target: 5, out_of_service: true),
+    ]) == refused(1, "no order: gate 2 is out of service, but its target isn't its present notch")
+    expect run_release(0, 199, 9999, [gate(0), gate(0, target: 5)])
       == refused(1, "no order: {together}")
 
     // Here it's the release that would move the gates.
@@ -286,11 +277,9 @@ test "an obstacle comes first if it's in the present notches or a given target" 
   })
 }
 
-fn kept_open(notches: Int) -> Text { `"keep_open": ` + "{notches}, " }
-
 test "a low release leaves a bay at its keep_open" with scenarios {
   with_tool(() => {
-    expect run_release(2, 1000, 500, [gate(4, kept_open(3))] + List.filled(4, gate(4)))
+    expect run_release(2, 1000, 500, [gate(4, keep_open: 3)] + List.filled(4, gate(4)))
       == released("release 500 of 500, targets 3 1 1 0 0", [
         "SPILLWAY 05",
         "FROM 004 004 004 004 004",
@@ -304,7 +293,7 @@ test "a low release leaves a bay at its keep_open" with scenarios {
 
 test "from shut gates, a bay opens to its keep_open first" with scenarios {
   with_tool(() => {
-    expect run_release(2, 1000, 650, [gate(0, kept_open(3))] + List.filled(4, gate(0)))
+    expect run_release(2, 1000, 650, [gate(0, keep_open: 3)] + List.filled(4, gate(0)))
       == released("release 600 of 650, targets 3 1 1 1 0", [
         "SPILLWAY 05",
         "FROM 000 000 000 000 000",
@@ -317,7 +306,7 @@ test "from shut gates, a bay opens to its keep_open first" with scenarios {
 
 test "in a flood, a bay that's kept open opens further with the rest" with scenarios {
   with_tool(() => {
-    expect run_release(2, 1000, 2500, [gate(3, kept_open(3)), gate(1), gate(1), gate(1), gate(0)])
+    expect run_release(2, 1000, 2500, [gate(3, keep_open: 3), gate(1), gate(1), gate(1), gate(0)])
       == released("release 2500 of 2500, targets 5 5 5 5 5", [
         "SPILLWAY 05",
         "FROM 003 001 001 001 000",
@@ -330,26 +319,29 @@ test "in a flood, a bay that's kept open opens further with the rest" with scena
 }
 
 test "a fixed gate may end below its keep_open" with scenarios {
-  gates = [gate(2, kept_open(4) + jammed)]
+  gates = [gate(2, out_of_service: true, keep_open: 4)]
     + List.filled(3, gate(2))
-    + [gate(2, kept_open(2) + `"target": 0, `)]
+    + [gate(2, target: 0, keep_open: 2)]
   with_tool(() => {
     expect run_release(2, 1000, 1100, gates)
-      == released("release 1100 of 1100, targets 2 3 4 2 0\n{low(1, 2, 4)}\n{low(5, 0, 2)}", [
-        "SPILLWAY 05",
-        "FROM 002 002 002 002 002",
-        "00001 +1 ..X..",
-        "00002 -2 ....X",
-        "00003 +1 .XX..",
-        "END 00003",
-      ])
+      == released(
+        "release 1100 of 1100, targets 2 3 4 2 0",
+        [
+          "SPILLWAY 05",
+          "FROM 002 002 002 002 002",
+          "00001 +1 ..X..",
+          "00002 -2 ....X",
+          "00003 +1 .XX..",
+          "END 00003",
+        ],
+        warnings: [warning(1, 2, 4), warning(5, 0, 2)],
+      )
   })
 }
 
 test "the least total in a refusal counts keep_open" with scenarios {
-  (top_7, top_9) = (`"top_notch": 7, `, `"top_notch": 9, `)
-  sloped = [gate(4, top_7 + kept_open(3))] + List.filled(4, gate(4, top_7))
-  level = [gate(5, top_9), gate(5, top_9 + kept_open(2)), gate(5, top_9)]
+  sloped = [gate(4, top_notch: 7, keep_open: 3)] + List.filled(4, gate(4, top_notch: 7))
+  level = [gate(5, top_notch: 9), gate(5, top_notch: 9, keep_open: 2), gate(5, top_notch: 9)]
   out_of_reach = "is out of reach: the gates can be set to pass"
   with_tool(() => {
     expect run_release(2, 1000, 399, sloped)
@@ -361,7 +353,7 @@ test "the least total in a refusal counts keep_open" with scenarios {
 
 test "a conflict names a free gate's keep_open, and doesn't call it fixed" with scenarios {
   with_tool(() => {
-    expect run_release(2, 1000, 700, [gate(5, kept_open(5)), gate(4), gate(3, `"target": 0, `)])
+    expect run_release(2, 1000, 700, [gate(5, keep_open: 5), gate(4), gate(3, target: 0)])
       == refused(
         1,
         "no order: gates 1 and 3 would end further apart than neighbor_gap allows: "
@@ -371,104 +363,115 @@ test "a conflict names a free gate's keep_open, and doesn't call it fixed" with 
 }
 
 test "a keep_open above its gate's top notch is refused" with scenarios {
-  gates = [gate(0, `"top_notch": 4, "keep_open": 5, `), gate(0), gate(0)]
+  gates = [gate(0, top_notch: 4, keep_open: 5), gate(0), gate(0)]
   with_tool(() => {
     expect run_release(2, 1000, 900, gates)
-      == refused(2, `r.json: "gates[0]": must not have a keep_open above its top_notch`)
+      == refused(2, `request.json: "gates[0]": must not have a keep_open above its top_notch`)
   })
 }
 
 test "keep_open changes no order for a request without a release" with scenarios {
-  with_tool(() => {
-    write_file("kept.json", flood.replace(`"present"`, `"keep_open": 9, "present"`))
-    warnings = [low(1, 6, 9), low(2, 6, 9), low(3, 5, 9), low(4, 2, 9), low(5, 0, 9)]
-    expect run_command("kept.json")
-      == CommandResult { stdout: flood_order, stderr: warnings.join("\n") + "\n" }
+  kept = flood_with(flood => {
+    for edit bay in flood.gates { bay.keep_open = 9 }
   })
-}
 
-fn low(number: Int, notch: Int, keep_open: Int) -> Text {
-  "warning: gate {number} ends at {notch}, below its keep_open of {keep_open}"
+  with_tool(() => {
+    warnings = [
+      warning(1, 6, 9),
+      warning(2, 6, 9),
+      warning(3, 5, 9),
+      warning(4, 2, 9),
+      warning(5, 0, 9),
+    ]
+    expect run_request(kept) == CommandResult { stdout: flood_order, stderr: lines(warnings) }
+  })
 }
 
 test "a bay that a lower release leaves shut is warned of, after the release line" with scenarios {
   with_tool(() => {
-    expect run_release(2, 1000, 700, [gate(0, kept_open(3))] + List.filled(4, gate(2)))
+    expect run_release(2, 1000, 700, [gate(0, keep_open: 3)] + List.filled(4, gate(2)))
       == released(
-        "release 700 of 700, targets 0 2 2 2 1\nwarning: gate 1 ends at 0, below its keep_open of 3",
+        "release 700 of 700, targets 0 2 2 2 1",
         ["SPILLWAY 05", "FROM 000 002 002 002 002", "00001 -1 ....X", "END 00001"],
+        warnings: ["warning: gate 1 ends at 0, below its keep_open of 3"],
       )
   })
 }
 
 test "a bay that's shut by hand is warned of, once the order is printed or saved" with scenarios {
-  order = "SPILLWAY 03\nFROM 004 002 002\n00001 -4 X..\nEND 00001\n"
-  gates = [gate(4, kept_open(3) + `"target": 0, `)] + List.filled(2, gate(2, `"target": 2, `))
-  limits = `{"limits": {"neighbor_gap": 2, "flow_change": 1000}, `
+  order = lines(["SPILLWAY 03", "FROM 004 002 002", "00001 -4 X..", "END 00001"])
+  gates = [gate(4, target: 0, keep_open: 3)] + List.filled(2, gate(2, target: 2))
+  request = dam(2, 1000, gates)
+  stderr = lines([warning(1, 0, 3)])
   with_tool(() => {
-    write_file("r.json", limits + "\"gates\": [{gates.join(", ")}]}")
-    expect run_command("r.json") == CommandResult { stdout: order, stderr: "{low(1, 0, 3)}\n" }
-    expect run_command("r.json --out order") == CommandResult { stderr: "{low(1, 0, 3)}\n" }
+    expect run_request(request) == CommandResult { stdout: order, stderr }
+    expect run_request(request, "--out order") == CommandResult { stderr }
     expect read_file("order") == order
-    expect run_command("r.json --out missing/order")
+    expect run_request(request, "--out missing/order")
       == refused(3, `can't write the order: "missing/order": no such file or folder`)
   })
 }
 
 test "a higher release lifts the bays that it can, and warns of the rest" with scenarios {
-  two_bays = [gate(0, kept_open(1)), gate(2), gate(2), gate(0), gate(0, kept_open(3))]
-  one_bay = [gate(0, kept_open(3)), gate(0), gate(1), gate(1), gate(1), gate(0), gate(0)]
+  two_bays = [gate(0, keep_open: 1), gate(2), gate(2), gate(0), gate(0, keep_open: 3)]
+  one_bay = [gate(0, keep_open: 3), gate(0), gate(1), gate(1), gate(1), gate(0), gate(0)]
   far_bays = [
-    gate(0, kept_open(3)),
+    gate(0, keep_open: 3),
     gate(0),
     gate(2),
     gate(2),
     gate(2),
     gate(1),
-    gate(0, kept_open(2)),
+    gate(0, keep_open: 2),
   ]
-  large_bay = [gate(0, kept_open(1)).replace("100", "1000")] + List.filled(4, gate(2))
+  large_bay = [gate(0, flow: 1000, keep_open: 1)] + List.filled(4, gate(2))
   with_tool(() => {
     expect run_release(2, 1000, 500, two_bays)
-      == released("release 500 of 500, targets 1 2 2 0 0\n{low(5, 0, 3)}", [
-        "SPILLWAY 05",
-        "FROM 000 002 002 000 000",
-        "00001 +1 X....",
-        "END 00001",
-      ])
+      == released(
+        "release 500 of 500, targets 1 2 2 0 0",
+        ["SPILLWAY 05", "FROM 000 002 002 000 000", "00001 +1 X....", "END 00001"],
+        warnings: [warning(5, 0, 3)],
+      )
 
     expect run_release(2, 1000, 400, one_bay)
-      == released("release 400 of 400, targets 1 0 1 1 1 0 0\n{low(1, 1, 3)}", [
-        "SPILLWAY 07",
-        "FROM 000 000 001 001 001 000 000",
-        "00001 +1 X......",
-        "END 00001",
-      ])
+      == released(
+        "release 400 of 400, targets 1 0 1 1 1 0 0",
+        ["SPILLWAY 07", "FROM 000 000 001 001 001 000 000", "00001 +1 X......", "END 00001"],
+        warnings: [warning(1, 1, 3)],
+      )
 
     expect run_release(2, 1000, 1000, far_bays)
-      == released("release 1000 of 1000, targets 1 0 2 2 2 1 2\n{low(1, 1, 3)}", [
-        "SPILLWAY 07",
-        "FROM 000 000 002 002 002 001 000",
-        "00001 +1 ......X",
-        "00002 +1 X.....X",
-        "END 00002",
-      ])
+      == released(
+        "release 1000 of 1000, targets 1 0 2 2 2 1 2",
+        [
+          "SPILLWAY 07",
+          "FROM 000 000 002 002 002 001 000",
+          "00001 +1 ......X",
+          "00002 +1 X.....X",
+          "END 00002",
+        ],
+        warnings: [warning(1, 1, 3)],
+      )
 
     expect run_release(2, 1000, 1700, large_bay)
-      == released("release 1700 of 1700, targets 0 2 4 6 5\n{low(1, 0, 1)}", [
-        "SPILLWAY 05",
-        "FROM 000 002 002 002 002",
-        "00001 +2 ...XX",
-        "00002 +2 ..XX.",
-        "00003 +1 ....X",
-        "END 00003",
-      ])
+      == released(
+        "release 1700 of 1700, targets 0 2 4 6 5",
+        [
+          "SPILLWAY 05",
+          "FROM 000 002 002 002 002",
+          "00001 +2 ...XX",
+          "00002 +2 ..XX.",
+          "00003 +1 ....X",
+          "END 00003",
+        ],
+        warnings: [warning(1, 0, 1)],
+      )
   })
 }
 
 test "a lower release of unlike gates keeps the river running" with scenarios {
-  mixed = [gate(1), gate(1).replace("100", "350"), gate(3), gate(3).replace("100", "350")]
-  one_large = ["10", "10", "1000"].map(flow => gate(1).replace("100", flow))
+  mixed = [gate(1), gate(1, flow: 350), gate(3), gate(3, flow: 350)]
+  one_large = [gate(1, flow: 10), gate(1, flow: 10), gate(1, flow: 1000)]
   with_tool(() => {
     expect run_release(2, 1000, 300, mixed) == released("release 300 of 300, targets 1 0 2 0", [
       "SPILLWAY 04",
@@ -485,29 +488,6 @@ test "a lower release of unlike gates keeps the river running" with scenarios {
   })
 }
 
-// A replay that disagrees with the planner, as it would if either had a bug.
-type FaultyReplay = refuses | stops_short | turns_back
-
-FaultyReplay is OldOrders {
-  forward write
-
-  fn replay(self, _order: Str) -> List<List<Notch>> fails BadOrder {
-    match self {
-      :refuses => fail BadOrder { line: 3, reason: "no gate moves" }
-      :stops_short => [[0, 0, 0, 2, 4]]
-      :turns_back => [
-        [0, 0, 0, 2, 4],
-        [0, 0, 0, 2, 0],
-        [0, 0, 0, 2, 1],
-        [0, 0, 0, 2, 0],
-        [2, 2, 2, 2, 0],
-        [4, 4, 4, 2, 0],
-        [6, 6, 5, 2, 0],
-      ]
-    }
-  }
-}
-
 test "an order that fails its check isn't written" with scenarios {
   (replay, reason) = each(
     (FaultyReplay.refuses, "the old replay stopped at line 3: no gate moves"),
@@ -517,9 +497,10 @@ test "an order that fails its check isn't written" with scenarios {
 
   with OldOrders = replay {
     with_tool(() => {
-      write_file("both.json", flood.replace(`"gates"`, `"release": 1900, "gates"`))
-      for args in ["flood.json", "flood.json --out order", "both.json", "both.json --out order"] {
-        expect run_command(args) == refused(4, "the planned order failed its check: {reason}")
+      failed = refused(4, "the planned order failed its check: {reason}")
+      for out in ["", "--out order"] {
+        expect run_command("flood.json {out}") == failed
+        expect run_request(flood_with(flood => flood.release = 1900), out) == failed
       }
 
       expect read_file("order") == earlier_order
