@@ -5,7 +5,7 @@ import server/scenarios {
   CommandResult, check_all_or_nothing, check_concurrent, main_host, read_file, run_command,
   start_command, write_file,
 }
-import ./commands { dam, flood_json, flood_order, flood_with, gate, refused, run_request }
+import ./commands { dam, flood_json, flood_order, flood_with, gate, lines, refused, run_request }
 import ./old_orders { Notch }
 
 const release_json: Str = embed "../examples/release.json"
@@ -52,6 +52,15 @@ test "an order is printed, or saved" with scenarios {
   })
 }
 
+test "gates that go the same way are saved as a bank" with scenarios {
+  with_tool(() => {
+    bank = dam(1, 600, List.filled(3, gate(0, target: 4)))
+    expect run_request(bank, "--out order.txt") == CommandResult {}
+    expect read_file("order.txt")
+      == lines(["SPILLWAY 03", "FROM 000 000 000", "00001 +2 XXX", "00002 +2 XXX", "END 00002"])
+  })
+}
+
 test "if there's no order, it says why and writes nothing" with scenarios {
   (request, reason) = each(
     (
@@ -92,6 +101,21 @@ test "a request that can't be read is refused" with scenarios {
   })
 }
 
+test "a gate that's out of service isn't moved, even if its mark is misspelled" with scenarios {
+  jammed =
+    dam(2, 1000, [gate(0, target: 2), gate(0, target: 2, out_of_service: true), gate(0, target: 2)])
+  with_tool(() => {
+    expect run_request(jammed)
+      == refused(1, "no order: gate 2 is out of service, but its target isn't its present notch")
+
+    write_file("misspelled.json", json.encode(jammed).replace("out_of_service", "out_of_servise"))
+    result = run_command("misspelled.json")
+    expect result.exit_code == 2
+      and result.stdout == ""
+      and result.stderr.contains("out_of_servise")
+  })
+}
+
 test "a target above its gate's top notch is refused" with scenarios {
   with_tool(() => {
     expect run_request(dam(2, 1000, [gate(0, target: 4), gate(0, target: 5, top_notch: 4)]))
@@ -107,6 +131,11 @@ test "the order never replaces its request" with scenarios {
     expect run_command("flood.json --out ./flood.json")
       == refused(2, "--out would overwrite the request")
     expect read_file("flood.json") == flood_json
+
+    bank = dam(1, 600, List.filled(3, gate(0, target: 4)))
+    expect run_request(bank, "--out request.json")
+      == refused(2, "--out would overwrite the request")
+    expect read_file("request.json") == json.encode(bank)
   })
 }
 

@@ -126,6 +126,43 @@ test "a bay that a lower release leaves shut is warned of, after the release lin
   })
 }
 
+test "the present flow moves nothing, even to lift a bay" with scenarios {
+  with_tool(() => {
+    expect run_release(2, 1000, 800, [gate(0, keep_open: 3)] + List.filled(4, gate(2)))
+      == released(
+        "release 800 of 800, targets 0 2 2 2 2",
+        ["SPILLWAY 05", "FROM 000 002 002 002 002", "END 00000"],
+        warnings: [warning(1, 0, 3)],
+      )
+  })
+}
+
+test "if a given target moves a gate, a lower release lifts a bay and closes the rest"
+    with scenarios {
+  gates = [gate(0, keep_open: 3), gate(2), gate(2), gate(2), gate(2, target: 1)]
+  with_tool(() => {
+    expect run_release(2, 1000, 700, gates) == released("release 700 of 700, targets 3 1 1 1 1", [
+      "SPILLWAY 05",
+      "FROM 000 002 002 002 002",
+      "00001 +3 X....",
+      "00002 -1 .XXXX",
+      "END 00002",
+    ])
+  })
+}
+
+test "if a release covers either of two bays, the left is lifted" with scenarios {
+  gates = [gate(0, keep_open: 1), gate(2), gate(2), gate(2), gate(0, keep_open: 1)]
+  with_tool(() => {
+    expect run_release(2, 1000, 700, gates)
+      == released(
+        "release 700 of 700, targets 1 2 2 2 0",
+        ["SPILLWAY 05", "FROM 000 002 002 002 000", "00001 +1 X....", "END 00001"],
+        warnings: [warning(5, 0, 1)],
+      )
+  })
+}
+
 test "a bay that's shut by hand is warned of, once the order is printed or saved" with scenarios {
   order = lines(["SPILLWAY 03", "FROM 004 002 002", "00001 -4 X..", "END 00001"])
   gates = [gate(4, target: 0, keep_open: 3)] + List.filled(2, gate(2, target: 2))
