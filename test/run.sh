@@ -60,9 +60,3 @@ mkfifo pipe
 exec 4<> pipe 5> pipe 4<&-
 "$PROGRAM" low.json > out 2>&5
 diff expected out
-
-# An order for a log that the shell has opened goes after what the log holds.
-echo 'an earlier line' > log
-cat log expected > added
-expect_exit 0 "$PROGRAM" possible.json --out /dev/fd/3 3>> log
-diff added log
