@@ -14,8 +14,10 @@ import ./agreement
 import ./balance
 import ./obstacle
 import ./old_orders { BadOrder, OldOrders }
+import ./order_file { is_descriptor }
 import ./order_format { Stage }
 import ./plan
+import ./report
 import ./request { GivenRequest, MissingTarget, SettledRequest }
 import ./rules
 import ./safety { Breach }
@@ -75,27 +77,17 @@ fn checked_order(settled: SettledRequest) -> Text {
 fn write_order(options: Options, order: Str) {
   out = options.out else return io.write_stdout(order)
   if io.is_same_file(options.request.path(), out.path()) {
-    fail Failure { trouble: :bad_input, message: "--out would overwrite the request" }
+    fail bad_input("--out would overwrite the request")
   }
 
-  if is_descriptor(out.path()) { return file_details.append(out.path(), order, 0o666) }
-  io.save(out.path(), order)
-}
-
-// Such a name stands for a file that the shell has opened, which `io.save` would empty unless it's
-// standard output or standard error. It refuses the other ways there, such as a link or a "..".
-fn is_descriptor(path: Path) -> Bool {
-  text = path.display()
-  names = text.split('/').filter(name => name != "" and name != ".")
-  text.starts_with("/") and names is ["dev", "fd", _] | ["dev", "stdin"]
+  order_file.write(out.path(), order)
 }
 
 fn run(options: Options) {
   given = request.parse(io.read(options.request.path())) catch e {
     fail match e {
-      io.Error(error) => Failure { trouble: :bad_input, message: "{error}" }
-      json.Error(error) => Failure { trouble: :bad_input, message: "{options.request}: {error}" }
-      MissingTarget(error) => Failure { trouble: :bad_input, message: "{options.request}: {error}" }
+      io.Error(error) => bad_input("{error}")
+      json.Error(_) | MissingTarget(_) => bad_input("{options.request}: {e}")
     }
   }
 
@@ -111,23 +103,10 @@ fn run(options: Options) {
     fail Failure { trouble: :not_written, message: "can't write the order: {error}" }
   }
 
-  if targets.summary(given, settled) is some(line) { io.print_error(line) }
-  warn_of_low_gates(given, settled)
+  report.print(given, settled)
 }
 
-fn warn_of_low_gates(given: GivenRequest, settled: SettledRequest) {
-  require settled.gates.size == given.gates.size
-  claim has_warned_of(given, settled)
-
-  for i, gate in given.gates {
-    notch = settled.gates[i].target
-    if notch < gate.keep_open {
-      io.print_error(
-        "warning: gate {i + 1} ends at {notch}, below its keep_open of {gate.keep_open}"
-      )
-    }
-  }
-}
+fn bad_input(message: Str) -> Failure { Failure { trouble: :bad_input, message } }
 
 fn no_order(reason: Str) -> Failure {
   Failure { trouble: :no_order, message: "no order: {reason}" }

@@ -46,16 +46,7 @@ spec fn is_out_file(path: Path) -> Bool {
 // Every gate that the order leaves below its keep_open has had its warning.
 spec fn has_warned() -> Bool {
   any targets.settle(given) returned settled {
-    is_answer(given, settled) and has_warned_of(given, settled)
-  }
-}
-
-spec fn has_warned_of(given: GivenRequest, settled: SettledRequest) -> Bool {
-  settled.gates.size == given.gates.size and every i in 0..given.gates.size {
-    (notch, keep_open) = (settled.gates[i].target, given.gates[i].keep_open)
-    notch >= keep_open or any io.print_error(line) returned _ {
-      line == "warning: gate {i + 1} ends at {notch}, below its keep_open of {keep_open}"
-    }
+    is_answer(given, settled) and report.has_warned_of(given, settled)
   }
 }
 

@@ -35,12 +35,3 @@ pub fn settle(given: GivenRequest) -> SettledRequest {
 
   settled
 }
-
-// Tells the dispatcher what was worked out. Returns none if there was no release.
-pub fn summary(given: GivenRequest, settled: SettledRequest) -> Text? {
-  require settled.gates.size == given.gates.size
-
-  wanted = try given.release
-  notches = settled.gates.map(gate => "{gate.target}").join(" ")
-  "release {given.total(settled.target())} of {wanted}, targets {notches}"
-}
