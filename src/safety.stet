@@ -132,7 +132,7 @@ fn flow(gates: [SettledGate], openings: [Notch]) -> Int {
 }
 
 // **No harm.** However an order gets there, a repair crew never sees its gate move between two
-// stages, and no gate is driven further open than the dispatcher has said that it can go.
+// stages, and no gate is ever further open than it is at the start or at the end.
 pub proof fn does_no_harm(
   request: SettledRequest,
   history: [List<Notch>],

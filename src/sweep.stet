@@ -213,7 +213,7 @@ fn Sweep.best_move(self, budget: Int) -> Move {
 
   queue = @queue()
   var best = @gather(queue, 1, budget)
-  proof some_gate_is_free(self, budget)
+  proof some_gate_can_rise(self, budget)
   for step in 2..=max_step {
     invariant 1 <= best.step <= max_step and best.flow > 0 and @is_valid(best, budget)
 
@@ -249,13 +249,13 @@ fn Sweep.gather(self, queue: [Size], step: Int, budget: Int) -> Group {
   proved require every gate in queue { gate < @gates.size }
   claim result.step == step and @is_valid(result, budget)
   claim every gate in queue {
-    if @is_free(gate, step, budget) { result.flow > 0 }
+    if @can_rise_alone(gate, step, budget) { result.flow > 0 }
   }
 
   var group = Group { step, members: List.filled(@gates.size, false) }
   for at, gate in queue {
     invariant every tried in queue[..at] {
-      if @is_free(tried, step, budget) { group.flow > 0 }
+      if @can_rise_alone(tried, step, budget) { group.flow > 0 }
     }
 
     invariant group.flow > 0 or not group.members.has(true)

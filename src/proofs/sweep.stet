@@ -49,8 +49,8 @@ spec fn Sweep.affords_any_gate(self, budget: Int) -> Bool {
   budget >= 0 and every gate in @gates { gate.left == 0 or gate.flow_per_notch <= budget }
 }
 
-// The gate can rise by this step alone.
-spec fn Sweep.is_free(self, gate: Int, step: Int, budget: Int) -> Bool {
+// The gate can take this step by itself, within its target, the budget and the neighbor limit.
+spec fn Sweep.can_rise_alone(self, gate: Int, step: Int, budget: Int) -> Bool {
   0 <= gate < @gates.size
     and @gates[gate].left >= step
     and step * @gates[gate].flow_per_notch <= budget
@@ -238,13 +238,13 @@ proof fn ends_as_sweep(request: SettledRequest, stages: [Stage], sweep: Sweep) {
 
 // Of the gates that still have to move, the lowest can rise a notch. A neighbor is either no lower,
 // or already at its target, which is within the limit of this gate's.
-proof fn some_gate_is_free(sweep: Sweep, budget: Int) {
+proof fn some_gate_can_rise(sweep: Sweep, budget: Int) {
   require sweep.is_sound() and sweep.flow_left() > 0 and sweep.affords_any_gate(budget)
-  claim any gate in 0..sweep.gates.size { sweep.is_free(gate, 1, budget) }
+  claim any gate in 0..sweep.gates.size { sweep.can_rise_alone(gate, 1, budget) }
 
   if sweep.gates.find_min_by(gate => if gate.left > 0 { gate.level } else { max_notch + 1 })
       is some(lowest) {
-    prove sweep.is_free(lowest, 1, budget)
+    prove sweep.can_rise_alone(lowest, 1, budget)
   }
 }
 
