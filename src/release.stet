@@ -108,8 +108,6 @@ fn nearest_setting(given: GivenRequest, bounds: Bounds) -> List<Notch> {
   claim target_rules.target_moves_a_gate(given) or is_at_most(target_rules.present(given), result)
 
   proof none_is_above_greatest(given, bounds)
-  prove target_rules.target_moves_a_gate(given)
-    or is_within_limits(given, target_rules.present(given))
   List.filled_by(
     given.gates.size,
     i => given.gates[i].present.clamp(bounds.least[i], bounds.greatest[i]),

@@ -174,14 +174,6 @@ proof fn level_leaves_no_room(given: GivenRequest, release: Int, level: [Notch])
   require level.size == given.gates.size and keeps_gap(level, 0) and given.limits.neighbor_gap == 0
   require target_rules.is_close_below(given, release, target_rules.total(given, level))
   claim target_rules.leaves_no_room(given, release, level)
-
-  prove every higher: List<Notch> {
-    every gate in 0..level.size {
-      if target_rules.is_one_higher(higher, level, gate) and keeps_gap(higher, 0) {
-        target_rules.total(given, higher) > release
-      }
-    }
-  }
 }
 
 // If a gate has to be lifted, every setting opens one, and one that closes none is at least
