@@ -162,7 +162,7 @@ smaller share of its change in flow.
 | 2 | The command line or the request is wrong, or can't be read. |
 | 3 | The order couldn't be saved or printed. If printing cut it short, the replay refuses it. |
 | 4 | The planned order failed its check, because the old replay refused or misread it. |
-| 101 | The process that runs the old replay crashed or couldn't be used. |
+| 101 | The process that runs the old replay crashed or couldn't be used. Nothing was written. |
 
 After 1, 2 or 4 no order is printed, and a file that's already at `--out` is left as it was.
 
@@ -189,17 +189,17 @@ tight limits.
 The claims on the whole command are in src/main.stet. These things are proved for every request:
 - **An order is safe.** It takes each gate from its present notch straight to its target, and keeps
   any target that you gave. It keeps both limits at every stage, takes no gate above its top, and
-  moves none that's out of service. It's a whole order, and its banks keep their three rules.
-- **A release is met.** The total ends at or below it, by less than one notch of the largest gate,
-  or of all the gates if `neighbor_gap` is 0. Fixed gates end at their notches, and the one-way rule
-  is kept. Unless a given target moves a gate, no free gate has room to end a notch higher.
+  moves none that's out of service. It's whole, has no idle stage, and keeps a bank's three rules.
+- **A release is met.** The total ends at it, or short by less than one notch of the largest gate
+  (of all gates, if `neighbor_gap` is 0). Fixed gates end at their notches, and the one-way rule is
+  kept. Unless a given target moves a gate, no free gate has room to end a notch higher.
 - **Bays are kept open.** A release never closes a free gate to below its `keep_open`. Within the
-  limits, the release and the one-way rule, it lifts all the low bays if it can, and at least one if
-  it can lift any. A warning is sent for every gate that ends low.
-- **If there's an order, you get one,** unless the input, the output or the old replay is at fault.
-  The cause of a refusal is true of the gates that it names, and its range of totals is exact.
-- **Exit codes 0 to 4 tell what was written, and why not.** The order goes only where you asked, and
-  never over the request. The planner always finishes, and never panics.
+  limits, the release and the one-way rule, it gets all free gates up to theirs if it can, and at
+  least one if it can lift any that far. A warning is sent for every gate that ends below.
+- **Exit 1 means that there's no order,** or that the release is out of reach. The cause is true of
+  the gates that it names, and a range of totals is exact. The planner always ends and never panics.
+- **Exit codes 0 to 4 tell what was written,** and what was at fault, apart from a call for help.
+  The order goes only where you asked, and never over the request.
 
 The old replay's answer is checked on every run: the openings that it reports have to go straight to
 the targets within the limits. It's proved that nothing is written unless they do.
