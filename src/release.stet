@@ -282,12 +282,14 @@ fn smallest_closed(given: GivenRequest, start: [Notch], lowest: [Notch]) -> List
 
 // The gates that could take a step of 1 or -1 toward `end` alone, and stay within the gap.
 fn movable(given: GivenRequest, notches: [Notch], end: [Notch], step: Int) -> List<Size> {
+  require end.size == notches.size and -1 <= step <= 1  // This keeps guards out of the loop.
   proved require is_on_course(given, notches, end, step)
   claim every i in result { can_step(given, notches, end, i, step) }
   claim every i in 0..notches.size { result.has(i) or not can_step(given, notches, end, i, step) }
 
   gap = given.limits.neighbor_gap
   var found = List<Size>()
+  found.reserve(notches.size)
   for i, notch in notches {
     if notch == end[i] { continue }
     next = notch + step
